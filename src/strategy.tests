@@ -1,0 +1,59 @@
+// The move of a brood whose cue is turn 3, whose nerve goes in turn 9 and whose party is 4.
+fn move_of(strategy: Strategy, heard: List<Count>, own: Brood = Brood()) -> Move {
+  Player { strategy, cue: 3, nerve: 9, party: 4 }.choose(View { own, heard })
+}
+
+fn silence(turns: Size) -> List<Count> { List.filled_by(turns, _ => 0) }
+
+fn brood_after(eaten: Count, safe: Count) -> Brood {
+  var own = Brood()
+  own.emerge(eaten + safe)
+  for _ in 0..eaten { own.lose_one() }
+  for _ in 0..safe { own.perch_one() }
+  own
+}
+
+test "scouts go a few at a time, until one lives or time runs out" {
+  expect move_of(:scouts, silence(2)) == :wait
+  expect move_of(:scouts, silence(3)) == :send(4)
+  expect move_of(:scouts, silence(4), brood_after(4, 0)) == :send(4)
+  expect move_of(:scouts, silence(4), brood_after(3, 1)) == :send(36)
+  expect move_of(:scouts, silence(10), brood_after(38, 0)) == :send(2)
+  expect move_of(:scouts, silence(11), brood_after(32, 0)) == :send(8)
+}
+
+test "echoes follow a rush, but not a few scouts" {
+  expect move_of(:echoes, [0, 0, 11]) == :wait
+  expect move_of(:echoes, [0, 0, 12]) == :send(40)
+  expect move_of(:echoes, silence(8)) == :wait
+  expect move_of(:echoes, silence(9)) == :send(40)
+}
+
+test "bluffers feint twice, and go once the other side has" {
+  expect move_of(:bluffers, silence(3)) == :feint(20)
+  expect move_of(:bluffers, silence(4)) == :wait
+  expect move_of(:bluffers, silence(5)) == :feint(40)
+  expect move_of(:bluffers, [0, 0, 0, 0, 40]) == :send(40)
+  expect move_of(:bluffers, silence(9)) == :send(40)
+}
+
+test "stragglers, hotheads and commuters go by the clock" {
+  expect move_of(:stragglers, silence(9) + [40]) == :wait
+  expect move_of(:stragglers, silence(11)) == :send(40)
+  expect move_of(:hotheads, silence(2)) == :wait
+  expect move_of(:hotheads, silence(3)) == :send(40)
+  expect move_of(:commuters, silence(3)) == :send(5)
+  expect move_of(:commuters, silence(11), brood_after(20, 16)) == :send(4)
+}
+
+test "skeptics check a rush before they follow it" {
+  expect move_of(:skeptics, [0, 0, 40]) == :send(4)
+  expect move_of(:skeptics, [0, 0, 40, 0], brood_after(4, 0)) == :wait
+  expect move_of(:skeptics, [0, 0, 40, 0], brood_after(0, 4)) == :send(36)
+  expect move_of(:skeptics, silence(9)) == :send(40)
+}
+
+test "gentlefolk wait for a whole brood's footsteps, even if that means missing the dawn" {
+  expect move_of(:gentlefolk, [0, 0, 20, 0, 20]) == :send(40)
+  expect move_of(:gentlefolk, silence(10) + [39]) == :wait
+}
