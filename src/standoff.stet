@@ -1,0 +1,85 @@
+// Plays one match between two broods, from midnight to dawn, and keeps a record of it.
+import random
+import ./brood { Count }
+import ./field { Appetite, Fate, Field }
+import ./sides { Pair, Side }
+import ./strategy { Move, Player, View, turns_per_night }
+
+// One cicada reaches the foot of the tree.
+pub data Arrival { side: Side, fate: Fate }
+
+// What happened in one turn. The arrivals are in order, and `after` is how the turn ended.
+pub data Round { moves: Pair<Move>, arrivals: List<Arrival>, after: Field }
+
+pub data Match { players: Pair<Player>, rounds: List<Round>, at_dawn: Field }
+
+// A match in progress. `heard` is what each side has heard of the other.
+pub type Standoff { players: Pair<Player>, field: Field, heard: Pair<List<Count>> }
+
+fn Standoff.view(self, side: Side) -> View {
+  View { own: @field.broods.of(side), heard: @heard.of(side) }
+}
+
+fn Standoff.is_night(self) -> Bool { max(@heard.left.size, @heard.right.size) < turns_per_night }
+
+fn Standoff.choices(self) -> Pair<Move> {
+  require @is_night()
+
+  Pair { left: @players.left.choose(@view(:left)), right: @players.right.choose(@view(:right)) }
+}
+
+// Change the birds, the other brood and whatever it's about to do, and a brood still makes the same
+// move, as long as it has heard the same footsteps and its own counts are the same.
+pub proof fn broods_decide_blind(a: Standoff, b: Standoff, side: Side) {
+  require a.is_night() and b.is_night()
+  require a.players.of(side) == b.players.of(side)
+  require a.heard.of(side) == b.heard.of(side)
+  require a.field.broods.of(side) == b.field.broods.of(side)
+
+  claim a.choices().of(side) == b.choices().of(side)
+}
+
+fn Standoff.play_turn(edit self, edit rng: random.Rng) -> Round {
+  // Both moves are chosen before either is made.
+  claim result.moves == (old self).choices()
+
+  // Each side hears how many footsteps the other made, and so can't tell a feint from a rush.
+  claim @heard.left == (old @heard).left + [result.moves.right.footsteps()]
+  claim @heard.right == (old @heard).right + [result.moves.left.footsteps()]
+
+  moves = @choices()
+  @heard.left.push(moves.right.footsteps())
+  @heard.right.push(moves.left.footsteps())
+
+  var queue = List<Side>()
+  for side in Side.all {
+    @field.emerge(side, moves.of(side).sent())
+    queue.grow_by(moves.of(side).sent(), side)
+  }
+
+  // Those who come out together reach the tree in a random order, so that neither side is favored.
+  rng.shuffle(edit queue)
+  var arrivals = List<Arrival>()
+  for side in queue { arrivals.push(Arrival { side, fate: @field.arrive(side) }) }
+
+  Round { moves, arrivals, after: @field }
+}
+
+pub fn play(players: Pair<Player>, appetite: Appetite, edit rng: random.Rng) -> Match {
+  var standoff = Standoff { players, field: Field(appetite), heard: Pair { left: [], right: [] } }
+  var rounds = List<Round>()
+  for _ in 0..turns_per_night { rounds.push(standoff.play_turn(edit rng)) }
+
+  Match { players, rounds, at_dawn: standoff.field }
+}
+
+pub fn Match.margin(self) -> Int { (@at_dawn.points.left - @at_dawn.points.right).abs() }
+
+pub fn Match.winner(self) -> Side? {
+  Side.all.first_where(side => @at_dawn.points.of(side) > @at_dawn.points.of(side.other()))
+}
+
+pub fn Match.title(self, side: Side) -> Str { @players.of(side).strategy.title }
+
+// Whether both broods waited.
+pub fn Round.is_still(self) -> Bool { @moves.left is :wait and @moves.right is :wait }
