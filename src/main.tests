@@ -1,0 +1,38 @@
+// These tests run the real main on a simulated machine.
+import server/scenarios { CommandResult, run_command }
+
+fn with_tool(scene: fn()) { scenarios.run(main, autostart: false, scene) }
+
+const standings_for_17 = """
+  28 matches. The birds had room for 21 cicadas in each, but nobody was told.
+
+  Brood       Points  Won  Drawn  Lost  Safe  Eaten  Buried  Their rule
+  Bluffers       678    5      0     2   218     62       0  feint, and wait for somebody to believe it
+  Echoes         641    4      0     3   207     73       0  rush when the other side rushes
+  Skeptics       628    3      0     4   224     56       0  hear a rush, and send someone to check
+  Stragglers     626    7      0     0   259     21       0  hold until the last minute
+  Hotheads       582    1      0     6   139    141       0  all go early, whatever they hear
+  Scouts         536    2      0     5   174    106       0  send up a few, and follow if any live
+  Commuters      467    1      0     6   151    129       0  leave in even batches until dawn
+  Gentlefolk     450    5      0     2   200      0      80  wait until the others have all gone
+
+  Closest match: Scouts 81, Stragglers 90.
+
+  """
+
+test "prints the standings, which the seed decides" with scenarios {
+  with_tool(() => {
+    expect run_command("") == CommandResult { stdout: standings_for_17 }
+    expect run_command("--seed 17") == CommandResult { stdout: standings_for_17 }
+    expect run_command("--seed 2").stdout.contains("Closest match: Stragglers 85, Commuters 91.")
+  })
+}
+
+test "refuses a seed that isn't a number" with scenarios {
+  with_tool(() => {
+    expect run_command("--seed x") == CommandResult {
+      exit_code: 2,
+      stderr: "after-you: --seed has to be an integer (see --help)\n",
+    }
+  })
+}

@@ -1,0 +1,34 @@
+// The text that the command prints.
+import unicode
+import ./standoff { Match }
+import ./tournament { Standing, Tournament }
+
+fn standings_table(standings: [Standing]) -> Text {
+  var rows: List<List<Text>> = [
+    ["Brood", "Points", "Won", "Drawn", "Lost", "Safe", "Eaten", "Buried", "Their rule"],
+  ]
+  for row in standings {
+    numbers = [row.points, row.won, row.drawn, row.lost, row.safe, row.eaten, row.buried]
+    var cells: List<Text> = [row.strategy.title]
+    for number in numbers { cells.push("{number}") }
+    cells.push(row.strategy.motto)
+    rows.push(cells)
+  }
+
+  unicode.format_table(rows, [:left, :right, :right, :right, :right, :right, :right, :right])
+}
+
+pub fn score_line(played: Match) -> Text {
+  points = played.at_dawn.points
+  "{played.title(:left)} {points.left}, {played.title(:right)} {points.right}"
+}
+
+pub fn describe(results: Tournament, closest: Match) -> Text {
+  """
+    {results.matches.size} matches. The birds had room for {results.appetite} cicadas in each, but nobody was told.
+
+    {standings_table(tournament.standings(results.matches))}
+    Closest match: {score_line(closest)}.
+
+    """
+}

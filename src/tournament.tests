@@ -1,0 +1,58 @@
+test "every pairing is played once, against the same birds" (seed: Int) {
+  matches = play(seed).matches
+  expect matches.size == 28
+  expect matches.all(it => it.at_dawn.appetite == matches[0].at_dawn.appetite)
+  for a in Strategy.all {
+    for b in Strategy.all {
+      meetings = matches.count(it => {
+        pair = (it.players.left.strategy, it.players.right.strategy)
+        pair == (a, b) or pair == (b, a)
+      })
+
+      expect meetings == if a == b { 0 } else { 1 }
+    }
+  }
+}
+
+test "the standings add up the matches, best first" (seed: Int) {
+  matches = play(seed).matches
+  rows = standings(matches)
+  expect Set.of(rows.map(row => row.strategy)).size == 8 and rows.size == 8
+  expect rows.map(row => (row.points, row.won)).reversed().is_sorted()
+
+  for row in rows {
+    var scores = List<(Int, Int)>(), safe = 0, eaten = 0
+    for played in matches {
+      end = played.at_dawn
+      if played.players.left.strategy == row.strategy {
+        scores.push((end.points.left, end.points.right))
+        safe += end.broods.left.safe
+        eaten += end.broods.left.eaten
+      } else if played.players.right.strategy == row.strategy {
+        scores.push((end.points.right, end.points.left))
+        safe += end.broods.right.safe
+        eaten += end.broods.right.eaten
+      }
+    }
+
+    expect row == Standing {
+      strategy: row.strategy,
+      points: scores.sum(it => it.0),
+      won: scores.count(it => it.0 > it.1),
+      drawn: scores.count(it => it.0 == it.1),
+      lost: scores.count(it => it.0 < it.1),
+      safe,
+      eaten,
+      buried: 7 * 40 - safe - eaten,
+    }
+  }
+}
+
+test "of equally close matches, the busier is chosen, and then the first" {
+  one = play(17).matches[0]
+  quiet = one.rounds[0]
+  busy = one.rounds.first_where(round => not round.is_still()) else panic("somebody moves")
+  expect closest([Match { ..one, rounds: [quiet] }, Match { ..one, rounds: [busy] }]).rounds
+    == [busy]
+  expect closest([Match { ..one, rounds: [busy] }, Match { ..one, rounds: [] }]).rounds == [busy]
+}
