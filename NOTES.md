@@ -14,4 +14,4 @@
 4. No two cicadas share a perch, and a latecomer never gets a better branch than an earlier one.
 5. Every pairing is played once, and the standings add up what happened.
 6. The match that's filmed is the closest one.
-7. The film shows that match exactly as played, and no title card says anything untrue.
+7. The film shows that match exactly as played, and no title card says anything untrue of it.

@@ -1,0 +1,127 @@
+// Decides which shots and title cards tell a match, and in what order.
+import ./brood { brood_size }
+import ./report
+import ./sides { Side }
+import ./standoff { Match }
+import ./strategy { Turn, opening_turns, turns_per_night }
+
+pub data Card { sentences: List<Text>, small_print: List<Text> = [] }
+
+pub type Shot =
+  | card(Card)
+  | crowds  // a close look at both broods as they wait
+  | turn(Turn)
+  | eye  // the iris closes on one bird's eye
+  | dawn
+
+table hats(side: Side) -> Str {
+  :left  => "bowlers"
+  :right => "top hats"
+}
+
+fn card(sentence: Str, small_print: List<Text> = []) -> Shot {
+  :card(Card { sentences: [sentence], small_print })
+}
+
+pub fn write(played: Match) -> List<Shot> {
+  var shots: List<Shot> = [
+    :card(Card {
+      sentences: ["After You,", "After Seventeen Years"],
+      small_print: ["A standoff in one reel"],
+    }),
+    cast_card(played),
+    :crowds,
+    card("Each of them thought, “After you.”"),
+  ]
+
+  for turn in 0..turns_per_night {
+    if card_before(played, turn) is some(announcement) { shots.push(:card(announcement)) }
+    shots.push(:turn(turn))
+    shots.append(shots_after(played, turn))
+  }
+
+  shots.push(:dawn)
+  shots + closing_cards(played)
+}
+
+fn cast_card(played: Match) -> Shot {
+  :card(Card {
+    sentences: ["The {played.title(:left)}", "and the {played.title(:right)}"],
+    small_print: Side.all.map(side => {
+      "The {played.title(side)}, in {hats(side)}, {played.players.of(side).strategy.motto}."
+    }),
+  })
+}
+
+fn card_before(played: Match, turn: Turn) -> Card? {
+  if Side.all.all(side => played.rounds[turn].moves.of(side).sent() == brood_size) {
+    return Card { sentences: ["Then everybody went at once."] }
+  }
+
+  sentences = Side.all.filter_map(side => announce(played, turn, side))
+  if sentences.is_empty() { none } else { Card { sentences } }
+}
+
+// Only a brood's first feint, its first scouts and its rush get a card, or there'd be no time left
+// for pictures.
+fn announce(played: Match, turn: Turn, side: Side) -> Text? {
+  name = played.title(side)
+  round = played.rounds[turn]
+  earlier = played.rounds[..turn].map(it => it.moves.of(side))
+
+  match round.moves.of(side) {
+    :feint(_) if not earlier.any(it => it is :feint(_)) => "The {name} only pretended to leave."
+    :send(count)
+      if round.after.broods.of(side).buried == 0 and earlier.all(it => it.sent() * 2 <= count) =>
+        announce_rush(played, turn, side)
+    :send(count) if earlier.all(it => it.sent() == 0) => "The {name} found {count} volunteers."
+    else => none
+  }
+}
+
+fn announce_rush(played: Match, turn: Turn, side: Side) -> Text {
+  name = played.title(side)
+  previous = played.rounds[turn - 1]
+  if turn == turns_per_night - 1 {
+    "At the last minute, the {name} ran for it."
+  } else if previous.after.broods.of(side).safe > 0 {
+    "One of their own had made it. The {name} ran."
+  } else if previous.moves.of(side.other()).footsteps() > 0 {
+    "Footsteps overhead! The {name} ran for it."
+  } else {
+    "The {name} could bear it no longer."
+  }
+}
+
+fn shots_after(played: Match, turn: Turn) -> List<Shot> {
+  // The strategies all wait through the opening turns, which makes these two cards true.
+  if turn == 0 { return [card("Nobody moved.")] }
+  if turn == opening_turns - 1 { return [:eye, card("Still nobody moved.")] }
+
+  field = played.rounds[turn].after
+  if field.are_birds_full() and not played.rounds[turn - 1].after.are_birds_full() {
+    return [card("The birds could not manage another bite.", ["They had eaten {field.eaten()}."])]
+  }
+
+  []
+}
+
+fn closing_cards(played: Match) -> List<Shot> {
+  var shots = List<Shot>()
+  for side in Side.all {
+    buried = played.at_dawn.broods.of(side).buried
+    if buried > 0 {
+      shots.push(card("Dawn found {buried} {played.title(side)} still being polite."))
+    }
+  }
+
+  verdict = match played.winner() {
+    some(side) => "The {played.title(side)} won by {played.margin().with_noun("point", "points")}."
+    none => "Seventeen years, and it was a draw."
+  }
+
+  shots + [
+    card(verdict, [report.score_line(played)]),
+    card("The End", ["Next showing in seventeen years"]),
+  ]
+}
