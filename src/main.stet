@@ -1,20 +1,28 @@
-// Plays every pairing of cicada broods, prints the standings and films the closest match.
+// after-you [--seed N] [--out FILE]
 import cli
 import io
+import ./film
 import ./report
 import ./tournament
 
-// Plays every pairing of cicada broods, and prints the standings.
+// Plays every pairing of cicada broods, prints the standings and saves the closest match as a film.
 data Options {
   seed: Int = 17,  // decides the birds' appetite, the broods' habits and their luck
+  out: cli.File?,  // where to save the animated SVG (standoff.svg by default)
 }
 
-Options is cli.Cli { seed as "-s --seed N" }
+Options is cli.Cli { seed as "-s --seed N", out as "-o --out FILE" }
 
 fn main() -> u8 {
   options = cli.read<Options>("after-you") catch e { return cli.report(e) }
   results = tournament.play(options.seed)
   closest = tournament.closest(results.matches)
+
+  // The film is saved first, so that a reader who stops early, as `head` does, can't lose it.
+  path: Path = options.out?.path() else "standoff.svg"
+  io.save_or_print(path, add => add(film.make(closest))) catch e {
+    return io.report(1, "after-you: the film wasn't saved: {e}")
+  }
 
   io.with_stdout(add => add(report.describe(results, closest))) catch e {
     return io.report(1, "after-you: the standings are incomplete: {e}")

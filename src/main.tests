@@ -1,5 +1,5 @@
 // These tests run the real main on a simulated machine.
-import server/scenarios { CommandResult, run_command }
+import server/scenarios { CommandResult, read_file, run_command }
 
 fn with_tool(scene: fn()) { scenarios.run(main, autostart: false, scene) }
 
@@ -33,6 +33,24 @@ test "refuses a seed that isn't a number" with scenarios {
     expect run_command("--seed x") == CommandResult {
       exit_code: 2,
       stderr: "after-you: --seed has to be an integer (see --help)\n",
+    }
+  })
+}
+
+test "saves the closest match as a film" with scenarios {
+  with_tool(() => {
+    expect run_command("").exit_code == 0
+    expect run_command("--seed 2 --out other.svg").exit_code == 0
+    expect read_file("standoff.svg")?.contains("Scouts 81, Stragglers 90</title>") == true
+    expect read_file("other.svg")?.contains("Stragglers 85, Commuters 91</title>") == true
+  })
+}
+
+test "says so when the film can't be saved" with scenarios {
+  with_tool(() => {
+    expect run_command("--out nowhere/film.svg") == CommandResult {
+      exit_code: 1,
+      stderr: "after-you: the film wasn't saved: \"nowhere/film.svg\": no such file or folder\n",
     }
   })
 }
