@@ -1,32 +1,70 @@
 // Shoots a match's screenplay, and puts the layers together as one animated SVG.
 import markup
 import ./cards { Cards }
+import ./cast { Cast }
 import ./report
 import ./scenery
 import ./screenplay { Shot }
+import ./sides { Side }
 import ./standoff { Match }
+import ./strategy { Turn, opening_turns }
+import ./trips
 
-type Film { cards: Cards = Cards() }
+type Film { played: Match, cards: Cards = Cards(), cast: Cast = Cast() }
 
 pub fn make(played: Match) -> Text {
-  var film = Film {}, now = 0
+  var film = Film { played }, now = 0
   for shot in screenplay.write(played) { now = film.shoot(shot, now) }
-  film.draw(played, now).xml()
+  film.draw(now).xml()
 }
 
 // Returns when the shot ends.
 fn Film.shoot(edit self, shot: Shot, start: Int) -> Int {
   match shot {
     :card(card) => @cards.show(card, start)
-    :crowds | :turn(_) | :eye | :dawn => start + 1000
+    :turn(turn) => @shoot_turn(turn, start)
+    :crowds | :eye | :dawn => start + 1000
   }
 }
 
-fn Film.draw(self, played: Match, length: Int) -> Html {
+fn Film.shoot_turn(edit self, turn: Turn, start: Int) -> Int {
+  round = @played.rounds[turn]
+  if round.is_still() { return start + @pause(turn) }
+
+  action = start + 400
+  var end = action
+  for side in Side.all {
+    if round.moves.of(side) is :feint(count) {
+      end = max(end, @cast.feint(side, trips.first_seat(round, side), count, action))
+    }
+  }
+
+  for trip in trips.schedule(round, action) {
+    @cast.travel(trip)
+    end = max(end, trip.ends)
+  }
+
+  end + 650
+}
+
+// A still turn is held for suspense at first, and hurried once there's nobody left to wait.
+fn Film.pause(self, turn: Turn) -> Int {
+  broods = @played.rounds[turn].after.broods
+  if turn < opening_turns {
+    1800
+  } else if broods.left.buried + broods.right.buried > 0 {
+    700
+  } else {
+    250
+  }
+}
+
+fn Film.draw(self, length: Int) -> Html {
   """
     <svg xmlns="http://www.w3.org/2000/svg" viewBox="0 0 960 720" style="background:#000" text-anchor="middle" font-family="Georgia, 'Liberation Serif', 'Times New Roman', serif">
-    <title>After You, After Seventeen Years: {report.score_line(played)}</title>
+    <title>After You, After Seventeen Years: {report.score_line(@played)}</title>
     {scenery.sky()}{scenery.land()}
+    {@cast.draw(length)}
     {@cards.draw(length)}
     </svg>
 

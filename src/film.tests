@@ -1,5 +1,47 @@
 import ./fixtures { match_of }
+import ./layout
 import ./projector { Projector }
+
+type Sighting = buried | climbing | eaten | safe(Int)
+
+// What a viewer would take this cicada to be, from where it is and how it looks.
+fn sighting(screen: Projector, side: Side, seat: Int, time: Int) -> Sighting {
+  id = "{side}-{seat}"
+  if not screen.shows("{id}-body", time) { return :eaten }
+
+  [x, y] = screen.value(id, time) else panic("a position has two numbers")
+  if screen.shows("{id}-wings", time) {
+    return :safe(perches.find_where(it => F64(it.x) == x and F64(it.y) == y) else panic("no perch"))
+  }
+
+  home = layout.seat(side, seat)
+  if x == F64(home.x) and (y - F64(home.y)).abs() < 14.0 { :buried } else { :climbing }
+}
+
+const perches = List.filled_by(80, number => layout.perch(number))
+
+// Each side's cicadas after these rounds, in the order of their seats.
+fn recorded(rounds: [standoff.Round], side: Side) -> List<Sighting> {
+  arrivals = rounds.flat_map(round => round.arrivals.filter(it => it.side == side))
+  var seats =
+    arrivals.map(it => if it.fate is :safe(perch) { Sighting.safe(perch) } else { Sighting.eaten })
+  seats.grow_to(40, :buried)
+  seats
+}
+
+fn crowd(screen: Projector, side: Side, time: Int) -> List<Sighting> {
+  List.filled_by(40, seat => sighting(screen, side, seat, time))
+}
+
+test "every cicada starts buried, and ends as the match left it" {
+  for played in [match_of(:bluffers, :commuters), match_of(:stragglers, :gentlefolk)] {
+    screen = Projector(make(played))
+    for side in Side.all {
+      expect crowd(screen, side, 0) == recorded([], side)
+      expect crowd(screen, side, screen.length - 1) == recorded(played.rounds, side)
+    }
+  }
+}
 
 // What the cards say, in the order that they come up.
 fn cards_seen(screen: Projector) -> List<Text> {

@@ -7,6 +7,9 @@ import ./tree { Branch, Perch }
 pub const trunk_x = 480
 pub const ground_y = 430
 
+// Where a cicada's feet are as it's swallowed.
+pub const between_beaks = point(trunk_x, 362)
+
 const seats_per_row = 10
 const perch_spacing = 28
 
