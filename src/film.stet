@@ -1,5 +1,6 @@
 // Shoots a match's screenplay, and puts the layers together as one animated SVG.
 import markup
+import ./birds { Birds }
 import ./cards { Cards }
 import ./cast { Cast }
 import ./report
@@ -10,10 +11,10 @@ import ./standoff { Match }
 import ./strategy { Turn, opening_turns }
 import ./trips
 
-type Film { played: Match, cards: Cards = Cards(), cast: Cast = Cast() }
+type Film { played: Match, birds: Birds, cards: Cards = Cards(), cast: Cast = Cast() }
 
 pub fn make(played: Match) -> Text {
-  var film = Film { played }, now = 0
+  var film = Film { played, birds: Birds(played.at_dawn.appetite) }, now = 0
   for shot in screenplay.write(played) { now = film.shoot(shot, now) }
   film.draw(now).xml()
 }
@@ -41,6 +42,7 @@ fn Film.shoot_turn(edit self, turn: Turn, start: Int) -> Int {
 
   for trip in trips.schedule(round, action) {
     @cast.travel(trip)
+    if trip.fate is :eaten { @birds.swallow(trip) }
     end = max(end, trip.ends)
   }
 
@@ -64,6 +66,7 @@ fn Film.draw(self, length: Int) -> Html {
     <svg xmlns="http://www.w3.org/2000/svg" viewBox="0 0 960 720" style="background:#000" text-anchor="middle" font-family="Georgia, 'Liberation Serif', 'Times New Roman', serif">
     <title>After You, After Seventeen Years: {report.score_line(@played)}</title>
     {scenery.sky()}{scenery.land()}
+    {@birds.draw(length)}
     {@cast.draw(length)}
     {@cards.draw(length)}
     </svg>

@@ -43,6 +43,21 @@ test "every cicada starts buried, and ends as the match left it" {
   }
 }
 
+test "the birds peck once for each cicada that's eaten, and then doze" {
+  screen = Projector(make(match_of(:hotheads, :commuters, 17)))
+  var pecks = 0
+  for side in Side.all {
+    var is_down =
+      List.filled_by(screen.length / 20, step => screen.value("bird-{side}", step * 20)[0] > 30.0)
+    is_down.dedup()
+    pecks += is_down.count(it => it)
+    expect screen.value("bird-{side}-belly", screen.length - 1)[0] > 1.5
+    expect screen.value("bird-{side}-lid", screen.length - 1) == [0.0, 10.0]
+  }
+
+  expect pecks == 17
+}
+
 // What the cards say, in the order that they come up.
 fn cards_seen(screen: Projector) -> List<Text> {
   var ids = List<Text>(), seen = List<Text>()
