@@ -3,15 +3,24 @@ import markup
 import ./birds { Birds }
 import ./cards { Cards }
 import ./cast { Cast }
+import ./footsteps { Footsteps }
 import ./report
 import ./scenery
+import ./scoreboard { Scoreboard }
 import ./screenplay { Shot }
 import ./sides { Side }
 import ./standoff { Match }
-import ./strategy { Turn, opening_turns }
+import ./strategy { Turn, opening_turns, turns_per_night }
 import ./trips
 
-type Film { played: Match, birds: Birds, cards: Cards = Cards(), cast: Cast = Cast() }
+type Film {
+  played: Match,
+  birds: Birds,
+  cards: Cards = Cards(),
+  cast: Cast = Cast(),
+  footsteps: Footsteps = Footsteps(),
+  scoreboard: Scoreboard = Scoreboard(),
+}
 
 pub fn make(played: Match) -> Text {
   var film = Film { played, birds: Birds(played.at_dawn.appetite) }, now = 0
@@ -24,12 +33,17 @@ fn Film.shoot(edit self, shot: Shot, start: Int) -> Int {
   match shot {
     :card(card) => @cards.show(card, start)
     :turn(turn) => @shoot_turn(turn, start)
-    :crowds | :eye | :dawn => start + 1000
+    :dawn => {
+      @scoreboard.set_clock(start, turns_per_night)
+      start + 3600
+    }
+    :crowds | :eye => start + 1000
   }
 }
 
 fn Film.shoot_turn(edit self, turn: Turn, start: Int) -> Int {
   round = @played.rounds[turn]
+  @scoreboard.set_clock(start, turn)
   if round.is_still() { return start + @pause(turn) }
 
   action = start + 400
@@ -40,12 +54,15 @@ fn Film.shoot_turn(edit self, turn: Turn, start: Int) -> Int {
     }
   }
 
-  for trip in trips.schedule(round, action) {
+  schedule = trips.schedule(round, action)
+  @scoreboard.count(schedule)
+  for trip in schedule {
     @cast.travel(trip)
     if trip.fate is :eaten { @birds.swallow(trip) }
     end = max(end, trip.ends)
   }
 
+  @footsteps.hear(round, turn, action, end)
   end + 650
 }
 
@@ -68,6 +85,8 @@ fn Film.draw(self, length: Int) -> Html {
     {scenery.sky()}{scenery.land()}
     {@birds.draw(length)}
     {@cast.draw(length)}
+    {@footsteps.draw(length)}
+    {@scoreboard.draw(@played, length)}
     {@cards.draw(length)}
     </svg>
 

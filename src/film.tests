@@ -1,6 +1,8 @@
-import ./fixtures { match_of }
+import ./fixtures { Fixture, match_of }
 import ./layout
 import ./projector { Projector }
+import ./tournament
+import ./tree
 
 type Sighting = buried | climbing | eaten | safe(Int)
 
@@ -41,6 +43,76 @@ test "every cicada starts buried, and ends as the match left it" {
       expect crowd(screen, side, screen.length - 1) == recorded(played.rounds, side)
     }
   }
+}
+
+// The label that's in a dial's window.
+fn reading(screen: Projector, id: Str, time: Int) -> Text {
+  row = (-screen.value(id, time)[1] / 40.0).to_int() else panic("no row")
+  screen.texts_of(id)[row]
+}
+
+fn expect_board_matches_picture(screen: Projector, side: Side, time: Int) {
+  seen = crowd(screen, side, time)
+  points = seen.sum(it => if it is :safe(perch) { tree.points_for(perch) } else { 0 })
+  expect reading(screen, "{side}-buried", time) == "{seen.count(it => it is :buried)}"
+  expect reading(screen, "{side}-climbing", time) == "{seen.count(it => it is :climbing)}"
+  expect reading(screen, "{side}-eaten", time) == "{seen.count(it => it is :eaten)}"
+  expect reading(screen, "{side}-safe", time) == "{seen.count(it => it is :safe(_))}"
+  expect reading(screen, "{side}-points", time) == "{points}"
+}
+
+test "at any moment, the scoreboard counts the cicadas that are on screen" {
+  screen = Projector(make(each(match_of(:scouts, :bluffers), match_of(:echoes, :skeptics))))
+  for time in 0..screen.length by 97 {
+    for side in Side.all { expect_board_matches_picture(screen, side, time) }
+  }
+}
+
+const hours = [
+  "12:00", "12:30", "1:00", "1:30", "2:00", "2:30", "3:00", "3:30", "4:00", "4:30", "5:00", "5:30",
+  "Dawn",
+]
+
+// Watches the film, going only by the clock on screen, and compares each turn with the record.
+fn expect_shown_as_played(played: Match) {
+  screen = Projector(make(played))
+  var start = 0
+  for turn, round in played.rounds {
+    var end = start
+    while reading(screen, "clock", end) == hours[turn] { end += 50 }
+    expect end > start
+
+    for side in Side.all {
+      expect crowd(screen, side, end) == recorded(played.rounds[..turn + 1], side)
+      expect_board_matches_picture(screen, side, end)
+      expect reading(screen, "{side}-points", end) == "{round.after.points.of(side)}"
+
+      // As many cicadas stir as made footsteps, and the other side is shown hearing them.
+      footsteps = round.moves.of(side).footsteps()
+      stirred = List.filled_by(40, seat => screen.changes("{side}-{seat}", start, end))
+      expect stirred.count(it => it) == footsteps
+
+      caption = "{side.other()}-hears-{turn}"
+      expect screen.has(caption) == (footsteps > 0)
+      if footsteps > 0 {
+        expect screen.texts_of(caption)[0].starts_with("((( {footsteps} footstep")
+        expect screen.changes(caption, start, end) and not screen.shows(caption, end)
+      }
+    }
+
+    start = end
+  }
+
+  expect reading(screen, "clock", start) == "Dawn"
+}
+
+test "the film shows every turn as it was played" (fixture: Fixture) {
+  set_time_limit(120s)
+  expect_shown_as_played(fixture.play())
+}
+
+test "that goes for every match of a real tournament" {
+  for played in tournament.play(17).matches { expect_shown_as_played(played) }
 }
 
 test "the birds peck once for each cicada that's eaten, and then doze" {

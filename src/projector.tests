@@ -67,3 +67,14 @@ pub fn Projector.value(self, id: Str, time: Int) -> List<F64> {
 }
 
 pub fn Projector.shows(self, id: Str, time: Int) -> Bool { @value(id, time)[0] > 0.5 }
+
+// Whether a group's value is ever different between these times.
+pub fn Projector.changes(self, id: Str, start: Int, end: Int) -> Bool {
+  animation = @animations.get(id) else panic("no {id}")
+  before = @value(id, start)
+  for index, time in animation.times {
+    if F64(start) < time < F64(end) and animation.values[index] != before { return true }
+  }
+
+  @value(id, end) != before
+}

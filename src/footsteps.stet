@@ -1,0 +1,37 @@
+// A caption over each burrow, with the footsteps that its brood hears from the other.
+import markup
+import ./layout
+import ./sides { Side }
+import ./standoff { Round }
+import ./track { Track }
+
+data Caption { listener: Side, turn: Int, count: Int, opacity: Track<F64> }
+
+pub type Footsteps { captions: List<Caption> = [] }
+
+pub fn Footsteps.new() -> Footsteps { Footsteps {} }
+
+pub fn Footsteps.hear(edit self, round: Round, turn: Int, start: Int, end: Int) {
+  for listener in Side.all {
+    count = round.moves.of(listener.other()).footsteps()
+    if count == 0 { continue }
+
+    var opacity = Track(0.0)
+    opacity.glide(start, 200, 1.0)
+    opacity.cut(end, 0.0)
+    @captions.push(Caption { listener, turn, count, opacity })
+  }
+}
+
+pub fn Footsteps.draw(self, length: Int) -> Html {
+  var out: Html = ""
+  for caption in @captions {
+    words = "((( {caption.count.with_noun("footstep", "footsteps")} overhead )))"
+    x = layout.beside_trunk(caption.listener, 186)
+    text: Html =
+      "<text x='{x}' y='461' font-size='18' font-style='italic' fill='#fff'>{words}</text>"
+    out.add(track.faded("{caption.listener}-hears-{caption.turn}", caption.opacity, length, text))
+  }
+
+  out
+}
