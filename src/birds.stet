@@ -15,19 +15,39 @@ const peck_degrees = 43
 
 // How far the eyelid has come down.
 const lid_open = point(0, 0)
+const lid_narrowed = point(0, 6)
+const lid_shut = point(0, 18)
 const lid_drowsy = point(0, 10)
+
+const looking_ahead = point(2, 1)
 
 data Bird {
   tilt: Track<Int> = Track(0),
   belly: Track<F64> = Track(1.0),
   lid: Track<Point> = Track(lid_open),
-  pupil: Track<Point> = Track(point(2, 1)),
+  pupil: Track<Point> = Track(looking_ahead),
 }
 
 pub type Birds { appetite: Int, eaten: Int = 0, birds: Pair<Bird> }
 
 pub fn Birds.new(appetite: Int) -> Birds {
   Birds { appetite, birds: Pair { left: Bird {}, right: Bird {} } }
+}
+
+// Where the left bird's eye is, while it stands upright.
+pub const watching_eye = point(layout.beside_trunk(:left, hip_from_trunk) + eye.x, hip_y + eye.y)
+
+// The left bird looks down at one burrow and then the other, blinks and narrows its eye. Returns
+// when it's done.
+pub fn Birds.watch(edit self, start: Int) -> Int {
+  edit bird = @birds.left
+  bird.pupil.glide(start, 200, point(-3, 2))
+  bird.pupil.glide(start + 750, 200, point(3, 2))
+  bird.lid.glide(start + 1400, 110, lid_shut)
+  bird.pupil.cut(start + 1510, point(0, 1))
+  bird.lid.then(200, lid_open)
+  bird.lid.glide(start + 2000, 500, lid_narrowed)
+  start + 2800
 }
 
 pub fn Birds.swallow(edit self, trip: Trip) {

@@ -130,12 +130,17 @@ test "the birds peck once for each cicada that's eaten, and then doze" {
   expect pecks == 17
 }
 
+fn card_ids(screen: Projector) -> List<Text> {
+  var ids = List<Text>()
+  while screen.has("card-{ids.size}") { ids.push("card-{ids.size}") }
+  ids
+}
+
 // What the cards say, in the order that they come up.
 fn cards_seen(screen: Projector) -> List<Text> {
-  var ids = List<Text>(), seen = List<Text>()
-  while screen.has("card-{ids.size}") { ids.push("card-{ids.size}") }
+  var seen = List<Text>()
   for time in 0..screen.length by 100 {
-    up = ids.filter(id => screen.shows(id, time))
+    up = card_ids(screen).filter(id => screen.shows(id, time))
     expect up.size <= 1
     if up is [id] { seen.push(screen.texts_of(id).join(" ")) }
   }
@@ -152,4 +157,28 @@ test "the screenplay's cards come up one at a time, in order" {
   })
 
   expect cards_seen(Projector(make(played))) == written
+}
+
+test "the iris closes on a bird's eye, and the next card is that still nobody moved" {
+  screen = Projector(make(match_of(:hotheads, :echoes)))
+  var time = 0
+  while not (screen.value("zoom", time)[0] > 5.0 and screen.value("iris", time)[0] < 0.05) {
+    time += 10
+  }
+
+  // The left bird's eye is drawn at (408, 318), and the iris is centered on (480, 326).
+  zoom = screen.value("zoom", time)[0]
+  expect screen.value("shift", time) == [480.0 - 408.0 * zoom, 326.0 - 318.0 * zoom]
+  expect screen.value("bird-left", time) == [0.0]
+  expect screen.shows("card-4", time + 300) and screen.texts_of("card-4") == ["Still nobody moved."]
+}
+
+test "the whole set is in view whenever a cicada is climbing" {
+  screen = Projector(make(match_of(:scouts, :commuters)))
+  for time in 0..screen.length by 50 {
+    if Side.all.all(side => reading(screen, "{side}-climbing", time) == "0") { continue }
+    expect screen.value("zoom", time) == [1.0] and screen.value("shift", time) == [0.0, 0.0]
+    expect screen.value("iris", time)[0] > 6.0
+    expect card_ids(screen).all(id => not screen.shows(id, time))
+  }
 }
