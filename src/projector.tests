@@ -18,6 +18,9 @@ fn numbers(text: Str, separator: u8) -> List<F64> {
 
 pub fn Projector.new(svg: Str) -> Projector {
   var animations = Map<Text, Animation>(), texts = Map<Text, List<Text>>(), id = "", length = 0
+
+  // An <svg> inside another would keep its own time.
+  expect svg.count("<svg") <= 1
   for token in html.tokens(svg) {
     match token {
       :start(tag) if tag.name == "g" and tag.get("id") is some(name) => {

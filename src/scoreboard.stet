@@ -30,7 +30,9 @@ fn Dial.draw(self, id: Str, x: Int, y: Int, length: Int, label: fn(Int) -> Text)
     row => "<text x='50' y='{26 + row * row_height}'>{label(row)}</text>",
   )
   column = track.moved(id, @offset, length, Html.join(labels))
-  "<svg x='{x - 50}' y='{y - 26}' width='100' height='36'>{column}</svg>"
+
+  // A nested <svg> would clip too, but Chromium gives it a timeline of its own.
+  "<g transform='translate({x - 50} {y - 26})' clip-path='url(#dial-window)'>{column}</g>"
 }
 
 type Column = buried | climbing | eaten | safe | points
@@ -100,6 +102,7 @@ pub fn Scoreboard.draw(self, played: Match, length: Int) -> Html {
   }
 
   """
+    <clipPath id="dial-window"><rect width="100" height="36"/></clipPath>
     <rect x="-10" y="652" width="980" height="78" fill="#000"/>
     <path d="M0 653H960M436 664V708M524 664V708" stroke="#999"/>
     <g fill="#f2f2f2" font-size="24">{parts}</g>
