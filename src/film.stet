@@ -15,6 +15,7 @@ import ./standoff { Match }
 import ./strategy { Turn, opening_turns, turns_per_night }
 import ./track { point }
 import ./trips
+import ./wear
 
 type Film {
   played: Match,
@@ -133,8 +134,7 @@ fn Film.draw(self, length: Int) -> Html {
   """
     <svg xmlns="http://www.w3.org/2000/svg" viewBox="0 0 960 720" style="background:#000" text-anchor="middle" font-family="Georgia, 'Liberation Serif', 'Times New Roman', serif">
     <title>After You, After Seventeen Years: {report.score_line(@played)}</title>
-    <clipPath id="gate"><rect width="960" height="720" rx="18"/></clipPath>
-    <g clip-path="url(#gate)">{picture}</g>
+    {wear.age(picture)}
     </svg>
 
     """

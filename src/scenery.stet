@@ -24,9 +24,29 @@ pub fn land() -> Html {
   }
 
   """
-    <use href="#hills"/>{branches}{soil(edit rng)}<use href="#trunk"/><use href="#roots"/>
+    <use href="#hills"/>{foliage(edit rng)}{branches}{soil(edit rng)}<use href="#trunk"/><use href="#roots"/>
     {burrow(:left)}{burrow(:right)}
     """
+}
+
+// Clumps of leaves behind the branches, in a gray that both broods stand out against.
+fn foliage(edit rng: random.Rng) -> Html {
+  var clumps = List<Html>(), leaves = List<Html>()
+  for branch in Branch.all {
+    y = layout.branch_y(branch) - 20
+    reach = layout.branch_reach(branch)
+    for x in trunk_x - reach..=trunk_x + reach by 30 {
+      radius = rng.between(30, 42)
+      clumps.push("<circle cx='{x}' cy='{y + 32 - radius + rng.below(8)}' r='{radius}'/>")
+      leaves.push(leaf(x + rng.below(20), y - rng.below(20), rng.below(360), 0.7))
+    }
+  }
+
+  "<g fill='#3a3a3a' stroke='#3a3a3a' stroke-width='5'>{clumps}</g><g fill='#585858'>{clumps}</g><g fill='#666'>{leaves}</g>"
+}
+
+fn leaf(x: Int, y: Int, degrees: Int, size: F64) -> Html {
+  "<use href='#leaf' transform='translate({x} {y}) rotate({degrees}) scale({size})'/>"
 }
 
 fn draw_branch(branch: Branch, side: Side, edit rng: random.Rng) -> Html {
@@ -35,22 +55,21 @@ fn draw_branch(branch: Branch, side: Side, edit rng: random.Rng) -> Html {
   var leaves = List<Html>()
   for distance in 20..=reach by 9 {
     x = layout.beside_trunk(side, distance)
-    leaves.push(
-      "<use href='#leaf' transform='translate({x} {y + 3}) rotate({rng.between(20, 160)}) scale(.6)'/>"
-    )
+    leaves.push(leaf(x, y + 3, rng.between(20, 160), 0.6))
   }
 
   tip = layout.beside_trunk(side, reach)
   for angle in [-70, -35, 0, 35, 70] {
     outward = if side is :left { 180 + angle } else { angle }
-    leaves.push("<use href='#leaf' transform='translate({tip} {y}) rotate({outward})'/>")
+    leaves.push(leaf(tip, y, outward, 1.0))
   }
 
   // A tag at the tip says what a perch on this branch is worth.
-  tag = layout.beside_trunk(side, reach + 36)
+  tag = layout.beside_trunk(side, reach + 4)
   """
-    <g fill="#333">{leaves}</g><path d="M{trunk_x} {y - 1}H{tip}v3L{trunk_x} {y + 9}Z" fill="#111"/>
-    <text x="{tag}" y="{y + 6}" font-size="17" font-style="italic" fill="#eee">{branch.points}</text>
+    <g fill="#2a2a2a">{leaves}</g><path d="M{trunk_x} {y - 1}H{tip}v3L{trunk_x} {y + 9}Z" fill="#111"/>
+    <circle cx="{tag}" cy="{y}" r="10" fill="#111" stroke="#ccc"/>
+    <text x="{tag}" y="{y + 5}" font-size="15" fill="#fff">{branch.points}</text>
     """
 }
 
@@ -84,7 +103,7 @@ fn burrow(side: Side) -> Html {
   }
 
   """
-    <rect x="{x}" y="474" width="396" height="170" rx="26" fill="#6e6e6e" stroke="#000" stroke-width="3"/>
+    <rect x="{x}" y="474" width="396" height="170" rx="14" fill="#6e6e6e" stroke="#000" stroke-width="3"/>
     <path d="M{hole - 22} {ground_y - 2}q8 6 6 24t-8 26h48q-6-8-8-26t6-24Z" fill="#6e6e6e"/>
     <g stroke="#3c3c3c" stroke-width="3" stroke-linecap="round">{ledges}</g>
     """
