@@ -74,3 +74,47 @@ test "every turn is shown once and in order, and nobody has moved when the card 
   expect shown == played.rounds.size
   expect tells(played, "eye | Still nobody moved.")
 }
+
+// A card about a brood comes just before the turn that it describes.
+fn expect_true_of(sentence: Str, played: Match, turn: Int, side: Side) {
+  move = played.rounds[turn].moves.of(side)
+  before = played.rounds[turn - 1]
+  if sentence.contains("pretended") {
+    expect move is :feint(_)
+  } else if sentence.contains("volunteers") {
+    expect sentence.contains(" {move.sent()} volunteers") and move.sent() > 1
+  } else {
+    expect move == :send(before.after.broods.of(side).buried)
+  }
+
+  if sentence.contains("last minute") { expect turn == 11 }
+  if sentence.contains("Footsteps") { expect before.moves.of(side.other()) is not :wait }
+  if sentence.contains("had made it") { expect before.after.broods.of(side).safe > 0 }
+}
+
+test "what the cards say about the night is true" (fixture: Fixture) {
+  played = fixture.play()
+  if played.title(:left) == played.title(:right) { return }  // A brood never meets itself.
+
+  var shown = 0
+  for shot in write(played) {
+    if shot is :turn(_) { shown += 1 }
+    :card(it) = shot else continue
+    if shown == 0 { continue }
+
+    so_far = played.rounds[shown - 1].after
+    for sentence in it.sentences {
+      if sentence.contains("another bite") { expect so_far.eaten() == fixture.appetite }
+      if sentence.contains("everybody") { expect played.rounds[shown].arrivals.size == 80 }
+      side = Side.all.first_where(side => sentence.contains(played.title(side))) else continue
+      lead = so_far.points.of(side) - so_far.points.of(side.other())
+      if sentence.contains("won by") {
+        expect shown == 12 and lead > 0 and sentence.contains("won by {lead} point")
+      } else if sentence.contains("polite") {
+        expect shown == 12 and sentence.contains("found {so_far.broods.of(side).buried} ")
+      } else {
+        expect_true_of(sentence, played, shown, side)
+      }
+    }
+  }
+}
