@@ -15,3 +15,14 @@
 5. Every pairing is played once, and the standings add up what happened.
 6. The match that's filmed is the closest one.
 7. The film shows that match exactly as played, and no title card says anything untrue of it.
+
+## Other rules that a user would notice
+- Every brood waits through the first two turns, so "Still nobody moved." is true of every film.
+- A seed draws one appetite for all 28 matches, and each brood's habits: when it starts on its plan,
+  when its nerve goes and how many scouts it sends. A brood remembers nothing between matches.
+- A brood never plays itself.
+- Everyone who comes out is eaten or safe by the end of that turn, even the last.
+- The Gentlefolk never go until they've heard 40 footsteps, and so can miss the dawn.
+- Broods with equal points are ranked by matches won, and then in the order of the `Strategy` table.
+- Of equally close matches, the film shows the one with the fewest still turns, and then the first.
+- The film hurries through still turns, but leaves none out.
