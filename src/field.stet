@@ -21,6 +21,17 @@ pub type Field {
     @broods.left.eaten + @broods.right.eaten == @appetite
   }
 
+  // A brood can't be put back to how it was, and the birds' appetite is fixed for the night.
+  claim every method {
+    @appetite == old @appetite
+      and has_moved_on(old @broods.left, @broods.left)
+      and has_moved_on(old @broods.right, @broods.right)
+  }
+
+spec fn has_moved_on(before: Brood, after: Brood) -> Bool {
+  after.buried <= before.buried and after.eaten >= before.eaten and after.safe >= before.safe
+}
+
 pub fn Field.new(appetite: Appetite) -> Field {
   Field {
     appetite,
@@ -44,19 +55,18 @@ pub fn Field.arrive(edit self, side: Side) -> Fate {
   require @broods.of(side).climbing > 0
 
   // It's swallowed if the birds have room, and otherwise takes the first perch that's free.
-  claim (result is :eaten) == ((old self).eaten() < @appetite)
+  claim (result is :eaten) == (old @broods.left.eaten + old @broods.right.eaten < @appetite)
   claim match result {
     :eaten => @broods.of(side).eaten == (old @broods).of(side).eaten + 1
       and @safe() == (old self).safe()
       and @points == old @points
-    :safe(perch) => perch == (old self).safe()
+    :safe(perch) => perch == old @broods.left.safe + old @broods.right.safe
       and @broods.of(side).safe == (old @broods).of(side).safe + 1
       and @points.of(side) == (old @points).of(side) + tree.points_for(perch)
   }
 
   claim @broods.of(side.other()) == (old @broods).of(side.other())
   claim @points.of(side.other()) == (old @points).of(side.other())
-  claim @appetite == old @appetite
 
   if not @are_birds_full() {
     @broods.of(side).lose_one()
