@@ -130,17 +130,11 @@ test "the birds peck once for each cicada that's eaten, and then doze" {
   expect pecks == 17
 }
 
-fn card_ids(screen: Projector) -> List<Text> {
-  var ids = List<Text>()
-  while screen.has("card-{ids.size}") { ids.push("card-{ids.size}") }
-  ids
-}
-
 // What the cards say, in the order that they come up.
 fn cards_seen(screen: Projector) -> List<Text> {
   var seen = List<Text>()
   for time in 0..screen.length by 100 {
-    up = card_ids(screen).filter(id => screen.shows(id, time))
+    up = screen.card_ids().filter(id => screen.shows(id, time))
     expect up.size <= 1
     if up is [id] { seen.push(screen.texts_of(id).join(" ")) }
   }
@@ -179,6 +173,6 @@ test "the whole set is in view whenever a cicada is climbing" {
     if Side.all.all(side => reading(screen, "{side}-climbing", time) == "0") { continue }
     expect screen.value("zoom", time) == [1.0] and screen.value("shift", time) == [0.0, 0.0]
     expect screen.value("iris", time)[0] > 6.0
-    expect card_ids(screen).all(id => not screen.shows(id, time))
+    expect screen.card_ids().all(id => not screen.shows(id, time))
   }
 }

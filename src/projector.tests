@@ -12,7 +12,7 @@ pub type Projector {
 
 fn attribute(tag: html.Tag, name: Str) -> Str { tag.get(name) else panic("no {name}") }
 
-fn numbers(text: Str, separator: u8) -> List<F64> {
+pub fn numbers(text: Str, separator: u8) -> List<F64> {
   text.split(separator).map(word => word.to_float() else panic("{word} isn't a number"))
 }
 
@@ -80,4 +80,10 @@ pub fn Projector.changes(self, id: Str, start: Int, end: Int) -> Bool {
   }
 
   @value(id, end) != before
+}
+
+pub fn Projector.card_ids(self) -> List<Text> {
+  var ids = List<Text>()
+  while @has("card-{ids.size}") { ids.push("card-{ids.size}") }
+  ids
 }
