@@ -1,11 +1,13 @@
 // These tests watch the film as its audience does. They go by the words and drawings in each frame,
 // and by where those are. The tests in film.tests go by the groups' ids, which nobody can see.
 import ./film
-import ./fixtures { Fixture }
+import ./fixtures { Fixture, match_of }
 import ./sides { Side }
 import ./standoff { Match }
-import ./viewer { Frame, Viewer }
+import ./viewer { Frame, Mark, Viewer }
 
+const middle = 480.0
+const ground = 430.0
 const board_top = 652.0
 
 // The scoreboard's words from left to right, with each number just before the label under it.
@@ -53,4 +55,73 @@ test "the scoreboard has each brood's name beside its own counts" (fixture: Fixt
     halves = Side.all.map(side => "{played.title(side)} {recorded_counts(played, turn, side)}")
     expect board(viewer.frame(end)) == halves.join(" {hours[turn]} ")
   }
+}
+
+fn is_on(side: Side, mark: Mark) -> Bool { (mark.x < middle) == (side is :left) }
+
+fn Frame.has_at(self, label: Str, place: Mark) -> Bool { @drawings.has(Mark { ..place, label }) }
+
+// A bowler's crown is a curve, and a top hat's is flat.
+fn hats(viewer: Viewer, frame: Frame, kind: Str) -> List<Mark> {
+  crown: u8 = match kind {
+    "bowlers" => 'C'
+    "top hats" => 'H'
+    else => panic("nobody wears {kind}")
+  }
+
+  frame.drawings.filter(it => it.label.starts_with("hat") and viewer.outline(it).has(crown))
+}
+
+// The hats that the card which introduces the broods gives to this one.
+fn hats_announced(viewer: Viewer, name: Str) -> Text {
+  var time = 0
+  while time < viewer.screen.length {
+    for line in viewer.frame(time).words {
+      if line.label.strip_prefix("The {name}, in ") is some(rest) { return rest.cut(',').0 }
+    }
+
+    time += 1000
+  }
+
+  panic("no card introduces the {name}")
+}
+
+// The number on the nearer tip of the branch that this cicada sits on.
+fn branch_tag(frame: Frame, cicada: Mark) -> Int {
+  level = frame.words.filter(it => (it.y - cicada.y).abs() < 10.0)
+  [tag] = level.filter(it => (it.x < middle) == (cicada.x < middle)) else panic("a tip has one tag")
+  expect (cicada.x - middle).abs() < (tag.x - middle).abs()
+  tag.label.to_int() else panic("a tag is a number")
+}
+
+test "counting hats and adding up the branches' tags gives each brood's record" (fixture: Fixture) {
+  set_time_limit(120s)
+  played = fixture.play()
+  if played.title(:left) == played.title(:right) { return }  // A brood never meets itself.
+
+  viewer = Viewer(film.make(played))
+  kinds = Side.all.map(side => hats_announced(viewer, played.title(side)))
+  for turn, end in ends_of_turns(viewer) {
+    frame = viewer.frame(end)
+    field = played.rounds[turn].after
+    for side in Side.all {
+      all = hats(viewer, frame, kinds[Int(side)])
+      worn = all.filter(hat => frame.has_at("cicada", hat))
+      buried = worn.filter(hat => hat.y > ground)
+      safe = worn.filter(hat => frame.has_at("wings", hat))
+
+      // A brood's burrow is over its half of the scoreboard.
+      expect buried.all(hat => is_on(side, hat))
+      expect buried.size == field.broods.of(side).buried
+      expect safe.size == field.broods.of(side).safe and worn.size == buried.size + safe.size
+      expect all.size - worn.size == field.broods.of(side).eaten
+      expect safe.sum(hat => branch_tag(frame, hat)) == field.points.of(side)
+    }
+  }
+}
+
+test "the branches are numbered 5 to 1 from the top, at both tips" {
+  viewer = Viewer(film.make(match_of(:hotheads, :echoes)))
+  tags = viewer.frame(ends_of_turns(viewer)[0]).words.filter(it => it.y < ground)
+  expect tags.sorted_by(it => it.y).map(it => it.label).join("") == "5544332211"
 }

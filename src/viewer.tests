@@ -105,6 +105,11 @@ fn Viewer.find(self, reference: Str) -> read Element {
   @elements[@ids.get(id) else panic("no {id}")]
 }
 
+// The path that a drawing is made of.
+pub fn Viewer.outline(self, drawing: Mark) -> Str {
+  @find(drawing.label).tag.get("d") else panic("{drawing.label} isn't a path")
+}
+
 // What an element inherits from those around it.
 data Pen { matrix: Matrix = Matrix {}, opacity: F64 = 1.0, clips: List<Area> = [] }
 
