@@ -2,6 +2,7 @@
 // and by where those are. The tests in film.tests go by the groups' ids, which nobody can see.
 import ./film
 import ./fixtures { Fixture, match_of }
+import ./screenplay
 import ./sides { Side }
 import ./standoff { Match }
 import ./viewer { Frame, Mark, Viewer }
@@ -124,4 +125,57 @@ test "the branches are numbered 5 to 1 from the top, at both tips" {
   viewer = Viewer(film.make(match_of(:hotheads, :echoes)))
   tags = viewer.frame(ends_of_turns(viewer)[0]).words.filter(it => it.y < ground)
   expect tags.sorted_by(it => it.y).map(it => it.label).join("") == "5544332211"
+}
+
+// Whether these words are in the soil between the grass and this side's burrow.
+fn is_over_burrow(side: Side, words: Mark) -> Bool {
+  is_on(side, words) and 100.0 < (words.x - middle).abs() < 400.0 and ground < words.y < 474.0
+}
+
+test "footsteps are shown over the brood that hears them, in the turn that they're made" (
+  fixture: Fixture,
+) {
+  set_time_limit(120s)
+  played = fixture.play()
+  viewer = Viewer(film.make(played))
+  var start = 0
+  for turn, end in ends_of_turns(viewer) {
+    var seen = List<Mark>()
+    for time in start..end by 1000 {
+      for words in viewer.frame(time).words {
+        if words.label.starts_with("(((") { seen.push_unique(words) }
+      }
+    }
+
+    moves = played.rounds[turn].moves
+    expect seen.size == Side.all.count(side => moves.of(side) is not :wait)
+    for (maker, listener) in [(moves.left, Side.right), (moves.right, Side.left)] {
+      (:send(count) | :feint(count)) = maker else continue
+      caption = "((( {count} {if count == 1 { "footstep" } else { "footsteps" }} overhead )))"
+      expect seen.any(words => words.label == caption and is_over_burrow(listener, words))
+    }
+
+    start = end
+  }
+}
+
+test "a card hides the picture, and can be read from top to bottom" {
+  played = match_of(:scouts, :gentlefolk, each(6, 40))
+  viewer = Viewer(film.make(played))
+  var seen = List<Text>()
+  for time in 0..viewer.screen.length by 500 {
+    frame = viewer.frame(time)
+    if not board(frame).is_empty() { continue }  // Only a card hides the scoreboard.
+
+    expect frame.drawings.is_empty()
+    expect frame.words.all(it => it.x == middle and 90.0 < it.y < 600.0)
+    expect Set.of(frame.words.map(it => it.y.bits())).size == frame.words.size
+    seen.push(frame.words.sorted_by(it => it.y).map(it => it.label).join(" "))
+  }
+
+  seen.dedup()
+  expect seen == screenplay.write(played).filter_map(shot => {
+    :card(card) = shot else return none
+    (card.sentences + card.small_print).join(" ")
+  })
 }
