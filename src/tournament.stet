@@ -1,6 +1,6 @@
 // Plays every pairing, ranks the broods and picks the closest match.
 import random
-import ./field { Appetite }
+import ./field { Appetite, Field }
 import ./sides { Pair, Side }
 import ./standoff { Match }
 import ./strategy { Player, Strategy }
@@ -33,6 +33,13 @@ pub fn closest(matches: [Match]) -> Match {
   claim matches.has(result)
   claim every other in matches { gap(result) <= gap(other) }
 
+  // It beats every match before it, and no match after it beats it.
+  claim any at, chosen in matches {
+    chosen == result
+      and every other in matches[..at] { is_better_film(chosen, other) }
+      and every other in matches[at..] { not is_better_film(other, chosen) }
+  }
+
   matches.min_by(it => (it.margin(), it.rounds.count(round => round.is_still())))
     else panic("there's at least one match")
 }
@@ -40,6 +47,14 @@ pub fn closest(matches: [Match]) -> Match {
 spec fn gap(played: Match) -> Int {
   points = played.at_dawn.points
   max(points.left, points.right) - min(points.left, points.right)
+}
+
+spec fn still_turns(played: Match) -> Int {
+  played.rounds.count(round => round.moves.left is :wait and round.moves.right is :wait)
+}
+
+spec fn is_better_film(a: Match, b: Match) -> Bool {
+  if gap(a) != gap(b) { gap(a) < gap(b) } else { still_turns(a) < still_turns(b) }
 }
 
 // One brood's totals over all of its matches.
@@ -67,10 +82,47 @@ fn Standing.add(edit self, played: Match, side: Side) {
   }
 }
 
-// Ranked by points, and then by matches won.
+// Adds up some amount at dawn over a brood's matches, whichever side it was on.
+spec fn total(matches: [Match], brood: Strategy, amount: fn(Field, Side) -> Int) -> Int {
+  matches.sum(it => {
+    on_left = if it.players.left.strategy == brood { amount(it.at_dawn, :left) } else { 0 }
+    on_right = if it.players.right.strategy == brood { amount(it.at_dawn, :right) } else { 0 }
+    on_left + on_right
+  })
+}
+
+spec fn lead(end: Field, side: Side) -> Int { end.points.of(side) - end.points.of(side.other()) }
+
+spec fn adds_up(row: Standing, matches: [Match]) -> Bool {
+  brood = row.strategy
+  row.points == total(matches, brood, (end, side) => end.points.of(side))
+    and row.won == total(matches, brood, (end, side) => Int(lead(end, side) > 0))
+    and row.drawn == total(matches, brood, (end, side) => Int(lead(end, side) == 0))
+    and row.lost == total(matches, brood, (end, side) => Int(lead(end, side) < 0))
+    and row.safe == total(matches, brood, (end, side) => end.broods.of(side).safe)
+    and row.eaten == total(matches, brood, (end, side) => end.broods.of(side).eaten)
+    and row.buried == total(matches, brood, (end, side) => end.broods.of(side).buried)
+}
+
+spec fn ranks_above(a: Standing, b: Standing) -> Bool {
+  if a.points != b.points { return a.points > b.points }
+  if a.won != b.won { return a.won > b.won }
+  Int(a.strategy) < Int(b.strategy)
+}
+
+// Ranked by points, then by matches won, and then in the order of the `Strategy` table.
 pub fn standings(matches: [Match]) -> List<Standing> {
+  claim every strategy: Strategy { result.count(row => row.strategy == strategy) == 1 }
+  claim every row in result { adds_up(row, matches) }
+  claim every later in 0..result.size {
+    every earlier in 0..later { ranks_above(result[earlier], result[later]) }
+  }
+
   var rows = Strategy.all.map(strategy => Standing { strategy })
-  for played in matches {
+  for index, played in matches {
+    invariant rows.size == Strategy.all.size
+    invariant every at, row in rows { Int(row.strategy) == at and adds_up(row, matches[..index]) }
+
     for side in Side.all {
       rows[Int(played.players.of(side).strategy)].add(played, side)
     }

@@ -1,3 +1,5 @@
+import ./fixtures { match_of }
+
 test "every pairing is played once, against the same birds" (seed: Int) {
   matches = play(seed).matches
   expect matches.size == 28
@@ -18,7 +20,7 @@ test "the standings add up the matches, best first" (seed: Int) {
   matches = play(seed).matches
   rows = standings(matches)
   expect Set.of(rows.map(row => row.strategy)).size == 8 and rows.size == 8
-  expect rows.map(row => (row.points, row.won)).reversed().is_sorted()
+  expect rows.map(row => (row.points, row.won, -Int(row.strategy))).reversed().is_sorted()
 
   for row in rows {
     var scores = List<(Int, Int)>(), safe = 0, eaten = 0
@@ -55,4 +57,18 @@ test "of equally close matches, the busier is chosen, and then the first" {
   expect closest([Match { ..one, rounds: [quiet] }, Match { ..one, rounds: [busy] }]).rounds
     == [busy]
   expect closest([Match { ..one, rounds: [busy] }, Match { ..one, rounds: [] }]).rounds == [busy]
+}
+
+fn ranking(matches: [Match]) -> List<Strategy> { standings(matches).map(row => row.strategy) }
+
+test "broods that are level on points and wins keep the order of the table" {
+  expect ranking([]) == Strategy.all
+
+  // The same match, won once by the Skeptics and once by the Echoes, who come first in the table.
+  one = match_of(:skeptics, :hotheads)
+  var two = copy one
+  two.players.left.strategy = :echoes
+  two.players.right.strategy = :scouts
+  expect ranking([one, two])
+    == [:echoes, :skeptics, :scouts, :hotheads, :bluffers, :stragglers, :commuters, :gentlefolk]
 }
