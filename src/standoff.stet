@@ -2,6 +2,7 @@
 import random
 import ./brood { Count }
 import ./field { Appetite, Fate, Field }
+import ./rules
 import ./sides { Pair, Side }
 import ./strategy { Move, Player, View, turns_per_night }
 
@@ -15,6 +16,8 @@ pub data Match { players: Pair<Player>, rounds: List<Round>, at_dawn: Field }
 
 // A match in progress. `heard` is what each side has heard of the other.
 pub type Standoff { players: Pair<Player>, field: Field, heard: Pair<List<Count>> }
+  // Nobody is left climbing between turns.
+  claim @field.broods.left.climbing == 0 and @field.broods.right.climbing == 0
 
 fn Standoff.view(self, side: Side) -> View {
   View { own: @field.broods.of(side), heard: @heard.of(side) }
@@ -44,25 +47,60 @@ fn Standoff.play_turn(edit self, edit rng: random.Rng) -> Round {
   claim result.moves == (old self).choices()
 
   // Each side hears how many footsteps the other made, and so can't tell a feint from a rush.
-  claim @heard.left == (old @heard).left + [result.moves.right.footsteps()]
-  claim @heard.right == (old @heard).right + [result.moves.left.footsteps()]
+  claim @heard.left == (old @heard).left + [rules.footsteps(result.moves.right)]
+  claim @heard.right == (old @heard).right + [rules.footsteps(result.moves.left)]
+
+  // The moves are carried out, and the round records just what happened.
+  claim rules.follows(result, old @field) and result.after == @field
+  claim @players == old @players
 
   moves = @choices()
   @heard.left.push(moves.right.footsteps())
   @heard.right.push(moves.left.footsteps())
 
+  for side in Side.all { @field.emerge(side, moves.of(side).sent()) }
+  arrivals = reach_tree(edit @field, line_up(moves, edit rng))
+  Round { moves, arrivals, after: @field }
+}
+
+// Those who come out together reach the tree in a random order, so that neither side is favored.
+fn line_up(moves: Pair<Move>, edit rng: random.Rng) -> List<Side> {
+  claim result.count_of(:left) == rules.sent(moves.left)
+  claim result.count_of(:right) == rules.sent(moves.right)
+
   var queue = List<Side>()
-  for side in Side.all {
-    @field.emerge(side, moves.of(side).sent())
-    queue.grow_by(moves.of(side).sent(), side)
+  queue.grow_by(moves.left.sent(), :left)
+  queue.grow_by(moves.right.sent(), :right)
+  rng.shuffle(edit queue)
+  queue
+}
+
+// The queue has everyone who's climbing.
+fn reach_tree(edit field: Field, queue: [Side]) -> List<Arrival> {
+  proved require every side: Side { field.broods.of(side).climbing == queue.count_of(side) }
+  claim field.appetite == old field.appetite and rules.meet_their_fates(result, old field)
+  claim every side: Side {
+    rules.tallies(result, side, old field, field)
+      and result.count(it => it.side == side) == queue.count_of(side)
+      and field.broods.of(side).buried == (old field).broods.of(side).buried
+      and field.broods.of(side).climbing == 0
   }
 
-  // Those who come out together reach the tree in a random order, so that neither side is favored.
-  rng.shuffle(edit queue)
   var arrivals = List<Arrival>()
-  for side in queue { arrivals.push(Arrival { side, fate: @field.arrive(side) }) }
+  for at, next in queue {
+    invariant arrivals.size == at and rules.arrived(field) == rules.arrived(old field) + at
+    invariant field.appetite == old field.appetite and rules.meet_their_fates(arrivals, old field)
+    invariant every side: Side {
+      rules.tallies(arrivals, side, old field, field)
+        and arrivals.count(it => it.side == side) == queue[..at].count_of(side)
+        and field.broods.of(side).buried == (old field).broods.of(side).buried
+        and field.broods.of(side).climbing == queue[at..].count_of(side)
+    }
 
-  Round { moves, arrivals, after: @field }
+    arrivals.push(Arrival { side: next, fate: field.arrive(next) })
+  }
+
+  arrivals
 }
 
 pub fn play(players: Pair<Player>, appetite: Appetite, edit rng: random.Rng) -> Match {

@@ -1,5 +1,6 @@
 // The tree's branches, and what a place on each is worth.
 import ./brood { brood_size }
+import ./rules
 
 pub table Branch | places: Int | points: Int {
   crown          | 6           | 5
@@ -27,7 +28,11 @@ pub fn spot_of(perch: Perch) -> Spot {
   panic("the tree has a place for every cicada")
 }
 
-pub fn points_for(perch: Perch) -> Int { spot_of(perch).branch.points }
+pub fn points_for(perch: Perch) -> Int {
+  claim result == rules.worth(perch)
+
+  spot_of(perch).branch.points
+}
 
 // No two perches are the same spot, and a later one is never worth more than an earlier one.
 pub proof fn best_branches_go_first(earlier: Perch, later: Perch) {

@@ -1,0 +1,81 @@
+// The rules of a match, as claims put them. Nothing here runs. It works from the record and from
+// the numbers in README.md, and not by the helpers that play the match, so that a slip in one of
+// those can't change the rules to suit itself.
+import ./field { Fate, Field }
+import ./sides { Side }
+import ./standoff { Arrival, Round }
+import ./strategy { Move }
+
+// Only a move that sends cicadas takes any out of the ground.
+pub spec fn sent(move: Move) -> Int {
+  if move is :send(count) { count } else { 0 }
+}
+
+pub spec fn footsteps(move: Move) -> Int {
+  if move is :feint(count) { count } else { sent(move) }
+}
+
+// There are 6 perches worth five points, 12 worth four, 16 worth three and 20 worth two.
+pub spec fn worth(perch: Int) -> Int {
+  if perch < 6 {
+    5
+  } else if perch < 18 {
+    4
+  } else if perch < 34 {
+    3
+  } else if perch < 54 {
+    2
+  } else {
+    1
+  }
+}
+
+// The birds eat the first that come, and the rest take the perches in order.
+pub spec fn is_due(fate: Fate, ahead: Int, appetite: Int) -> Bool {
+  match fate {
+    :eaten => ahead < appetite
+    :safe(perch) => perch == ahead - appetite
+  }
+}
+
+// How many have reached the tree.
+pub spec fn arrived(field: Field) -> Int {
+  field.broods.left.eaten
+    + field.broods.left.safe
+    + field.broods.right.eaten
+    + field.broods.right.safe
+}
+
+pub spec fn meet_their_fates(arrivals: [Arrival], before: Field) -> Bool {
+  every at, arrival in arrivals { is_due(arrival.fate, arrived(before) + at, before.appetite) }
+}
+
+spec fn score(arrival: Arrival, side: Side) -> Int {
+  if arrival.side == side and arrival.fate is :safe(perch) { worth(perch) } else { 0 }
+}
+
+// A brood's eaten, safe and points go up by just what its arrivals show.
+pub spec fn tallies(arrivals: [Arrival], side: Side, before: Field, after: Field) -> Bool {
+  was = before.broods.of(side)
+  now = after.broods.of(side)
+  now.eaten == was.eaten + arrivals.count(it => it.side == side and it.fate is :eaten)
+    and now.safe == was.safe + arrivals.count(it => it.side == side and it.fate is :safe(_))
+    and after.points.of(side) == before.points.of(side) + arrivals.sum(it => score(it, side))
+}
+
+// As many leave the ground and reach the tree as were sent, and nobody is left climbing.
+pub spec fn carries_out(round: Round, side: Side, before: Field) -> Bool {
+  count = sent(round.moves.of(side))
+  round.after.broods.of(side).buried == before.broods.of(side).buried - count
+    and round.arrivals.count(it => it.side == side) == count
+    and round.after.broods.of(side).climbing == 0
+}
+
+// Whether a round is a true record of its moves being made on this field.
+pub spec fn follows(round: Round, before: Field) -> Bool {
+  round.after.appetite == before.appetite
+    and meet_their_fates(round.arrivals, before)
+    and every side: Side {
+      carries_out(round, side, before) and tallies(round.arrivals, side, before, round.after)
+    }
+}
