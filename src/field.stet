@@ -33,6 +33,11 @@ spec fn has_moved_on(before: Brood, after: Brood) -> Bool {
 }
 
 pub fn Field.new(appetite: Appetite) -> Field {
+  claim result.appetite == appetite
+  claim every side: Side {
+    result.broods.of(side).buried == 40 and result.points.of(side) == 0
+  }
+
   Field {
     appetite,
     broods: Pair { left: Brood(), right: Brood() },

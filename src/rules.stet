@@ -1,10 +1,11 @@
 // The rules of a match, as claims put them. Nothing here runs. It works from the record and from
 // the numbers in README.md, and not by the helpers that play the match, so that a slip in one of
 // those can't change the rules to suit itself.
+import ./brood { Count }
 import ./field { Fate, Field }
-import ./sides { Side }
-import ./standoff { Arrival, Round }
-import ./strategy { Move }
+import ./sides { Pair, Side }
+import ./standoff { Arrival, Match, Round }
+import ./strategy { Move, Player, View }
 
 // Only a move that sends cicadas takes any out of the ground.
 pub spec fn sent(move: Move) -> Int {
@@ -78,4 +79,39 @@ pub spec fn follows(round: Round, before: Field) -> Bool {
     and every side: Side {
       carries_out(round, side, before) and tallies(round.arrivals, side, before, round.after)
     }
+}
+
+// How things stood when a turn began.
+pub spec fn field_before(rounds: [Round], turn: Int, midnight: Field) -> Field {
+  if 0 < turn <= rounds.size { rounds[turn - 1].after } else { midnight }
+}
+
+pub spec fn follow_on(rounds: [Round], midnight: Field) -> Bool {
+  every turn, round in rounds { follows(round, field_before(rounds, turn, midnight)) }
+}
+
+// Twelve turns lead from an untouched field to the one at dawn.
+pub spec fn is_true_record(played: Match) -> Bool {
+  played.rounds.size == 12
+    and follow_on(played.rounds, Field(played.at_dawn.appetite))
+    and played.at_dawn == played.rounds[11].after
+}
+
+// Whether these are the footsteps that a side heard from the other, in each of these rounds.
+pub spec fn was_heard(heard: [Count], rounds: [Round], side: Side) -> Bool {
+  heard.size == rounds.size
+    and every turn, round in rounds { heard[turn] == footsteps(round.moves.of(side.other())) }
+}
+
+// Each move is the one that its brood's rule gives for its own counts and what it had heard.
+pub spec fn are_chosen_blind(rounds: [Round], players: Pair<Player>, midnight: Field) -> Bool {
+  every turn, round in rounds {
+    every side: Side {
+      any view: View {
+        view.own == field_before(rounds, turn, midnight).broods.of(side)
+          and was_heard(view.heard, rounds[..turn], side)
+          and round.moves.of(side) == players.of(side).choose(view)
+      }
+    }
+  }
 }

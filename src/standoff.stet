@@ -104,9 +104,24 @@ fn reach_tree(edit field: Field, queue: [Side]) -> List<Arrival> {
 }
 
 pub fn play(players: Pair<Player>, appetite: Appetite, edit rng: random.Rng) -> Match {
+  claim result.players == players and result.at_dawn.appetite == appetite
+  claim rules.is_true_record(result)
+  claim rules.are_chosen_blind(result.rounds, players, Field(appetite))
+
   var standoff = Standoff { players, field: Field(appetite), heard: Pair { left: [], right: [] } }
   var rounds = List<Round>()
-  for _ in 0..turns_per_night { rounds.push(standoff.play_turn(edit rng)) }
+  spec midnight = standoff.field
+  for turn in 0..turns_per_night {
+    invariant rounds.size == turn and standoff.players == players
+    invariant standoff.field == rules.field_before(rounds, turn, midnight)
+    invariant standoff.field.appetite == appetite
+    invariant rules.follow_on(rounds, midnight)
+    invariant rules.was_heard(standoff.heard.left, rounds, :left)
+    invariant rules.was_heard(standoff.heard.right, rounds, :right)
+    invariant rules.are_chosen_blind(rounds, players, midnight)
+
+    rounds.push(standoff.play_turn(edit rng))
+  }
 
   Match { players, rounds, at_dawn: standoff.field }
 }

@@ -67,6 +67,7 @@ pub fn Player.choose(self, view: View) -> Move {
   // A move takes at least one cicada, and only those that are still buried.
   claim result is :wait or 1 <= result.footsteps() <= view.own.buried
   claim if view.heard.size < opening_turns { result is :wait }
+  claim never panics
 
   turn = view.heard.size
   buried = view.own.buried
