@@ -21,6 +21,10 @@ pub type Field {
     @broods.left.eaten + @broods.right.eaten == @appetite
   }
 
+  // Only survivors score, from one point to five each.
+  claim @broods.left.safe <= @points.left <= 5 * @broods.left.safe
+  claim @broods.right.safe <= @points.right <= 5 * @broods.right.safe
+
   // A brood can't be put back to how it was, and the birds' appetite is fixed for the night.
   claim every method {
     @appetite == old @appetite

@@ -51,7 +51,7 @@ pub spec fn meet_their_fates(arrivals: [Arrival], before: Field) -> Bool {
   every at, arrival in arrivals { is_due(arrival.fate, arrived(before) + at, before.appetite) }
 }
 
-spec fn score(arrival: Arrival, side: Side) -> Int {
+pub spec fn score(arrival: Arrival, side: Side) -> Int {
   if arrival.side == side and arrival.fate is :safe(perch) { worth(perch) } else { 0 }
 }
 
@@ -75,6 +75,7 @@ pub spec fn carries_out(round: Round, side: Side, before: Field) -> Bool {
 // Whether a round is a true record of its moves being made on this field.
 pub spec fn follows(round: Round, before: Field) -> Bool {
   round.after.appetite == before.appetite
+    and arrived(round.after) == arrived(before) + round.arrivals.size
     and meet_their_fates(round.arrivals, before)
     and every side: Side {
       carries_out(round, side, before) and tallies(round.arrivals, side, before, round.after)

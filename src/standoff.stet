@@ -79,6 +79,7 @@ fn line_up(moves: Pair<Move>, edit rng: random.Rng) -> List<Side> {
 fn reach_tree(edit field: Field, queue: [Side]) -> List<Arrival> {
   proved require every side: Side { field.broods.of(side).climbing == queue.count_of(side) }
   claim field.appetite == old field.appetite and rules.meet_their_fates(result, old field)
+  claim rules.arrived(field) == rules.arrived(old field) + result.size
   claim every side: Side {
     rules.tallies(result, side, old field, field)
       and result.count(it => it.side == side) == queue.count_of(side)
@@ -97,6 +98,7 @@ fn reach_tree(edit field: Field, queue: [Side]) -> List<Arrival> {
         and field.broods.of(side).climbing == queue[at..].count_of(side)
     }
 
+    prove field.broods.of(next).climbing > 0
     arrivals.push(Arrival { side: next, fate: field.arrive(next) })
   }
 
@@ -107,6 +109,7 @@ pub fn play(players: Pair<Player>, appetite: Appetite, edit rng: random.Rng) -> 
   claim result.players == players and result.at_dawn.appetite == appetite
   claim rules.is_true_record(result)
   claim rules.are_chosen_blind(result.rounds, players, Field(appetite))
+  claim never panics
 
   var standoff = Standoff { players, field: Field(appetite), heard: Pair { left: [], right: [] } }
   var rounds = List<Round>()
