@@ -1,6 +1,7 @@
 // Plays every pairing, ranks the broods and picks the closest match.
 import random
 import ./field { Appetite, Field }
+import ./rules
 import ./sides { Pair, Side }
 import ./standoff { Match }
 import ./strategy { Player, Strategy }
@@ -9,22 +10,87 @@ import ./strategy { Player, Strategy }
 pub data Tournament { appetite: Appetite, matches: List<Match> }
 
 pub fn play(seed: Int) -> Tournament {
+  // Every two broods meet once, and none meets itself.
+  claim every a: Strategy {
+    every b: Strategy { meetings(result.matches, a, b) == Int(a != b) }
+  }
+
+  claim result.matches.size == 28
+
+  // Every match is played by the rules, against the same birds.
+  claim 16 <= result.appetite <= 24
+  claim every played in result.matches { is_fair(played, result.appetite) }
+
+  // A brood has the same habits in all of its matches.
+  claim any players: List<Player> {
+    every played in result.matches { is_cast_from(played, players) }
+  }
+
+  claim never panics
+
   var rng = random.new(seed)
 
   // Near half a brood, going first costs about as much as the best branches are worth.
   appetite = rng.between(16, 24)
 
   var players = List<Player>()
-  for strategy in Strategy.all { players.push(Player.draw(strategy, edit rng)) }
+  for index, strategy in Strategy.all {
+    invariant players.size == index and every at, player in players { Int(player.strategy) == at }
+
+    players.push(Player.draw(strategy, edit rng))
+  }
 
   var matches = List<Match>()
   for index, left in players {
-    for right in players[index + 1..] {
+    invariant matches.size * 2 == index * (15 - index)
+    invariant every played in matches {
+      is_fair(played, appetite) and is_cast_from(played, players)
+    }
+
+    invariant every a: Strategy {
+      every b: Strategy { meetings(matches, a, b) == Int(is_done(a, b, index, 0)) }
+    }
+
+    for done, right in players[index + 1..] {
+      invariant matches.size * 2 == index * (15 - index) + done * 2
+      invariant every played in matches {
+        is_fair(played, appetite) and is_cast_from(played, players)
+      }
+
+      invariant every a: Strategy {
+        every b: Strategy { meetings(matches, a, b) == Int(is_done(a, b, index, done)) }
+      }
+
       matches.push(standoff.play(Pair { left, right }, appetite, edit rng))
     }
   }
 
   Tournament { appetite, matches }
+}
+
+spec fn meetings(matches: [Match], a: Strategy, b: Strategy) -> Int {
+  matches.count(it => {
+    pair = (it.players.left.strategy, it.players.right.strategy)
+    pair == (a, b) or pair == (b, a)
+  })
+}
+
+// Whether two broods have met, once the brood at `index` has played `done` of those after it.
+spec fn is_done(a: Strategy, b: Strategy, index: Int, done: Int) -> Bool {
+  first = min(Int(a), Int(b))
+  a != b and (first < index or (first == index and max(Int(a), Int(b)) <= index + done))
+}
+
+spec fn is_fair(played: Match, appetite: Appetite) -> Bool {
+  played.at_dawn.appetite == appetite
+    and rules.is_true_record(played)
+    and rules.are_chosen_blind(played.rounds, played.players, Field(appetite))
+}
+
+spec fn is_cast_from(played: Match, players: [Player]) -> Bool {
+  every side: Side {
+    players.get(Int(played.players.of(side).strategy)) == played.players.of(side)
+  }
 }
 
 // Of equally close matches, the one with fewer still turns makes the better film.
