@@ -14,6 +14,16 @@ data Options {
 Options is cli.Cli { seed as "-s --seed N", out as "-o --out FILE" }
 
 fn main() -> u8 {
+  // There's one tournament. The film is of its closest match, and the report is of both.
+  claim tournament.play.calls.size <= 1
+  claim before film.make(filmed) {
+    last tournament.play returned night and filmed == tournament.closest(night.matches)
+  }
+
+  claim before report.describe(described, named) {
+    last tournament.play returned night and described == night and film.make(named) returned _
+  }
+
   options = cli.read<Options>("after-you") catch e { return cli.report(e) }
   results = tournament.play(options.seed)
   closest = tournament.closest(results.matches)
