@@ -24,6 +24,14 @@ pub proof fn a_feint_moves_nobody(played: Match, turn: Turn, side: Side) {
   prove round.arrivals.sum(it => rules.score(it, side)) == 0
 }
 
+// This is why every film can say, "Still nobody moved."
+pub proof fn nobody_moves_at_first(played: Match, turn: Turn, side: Side) {
+  require rules.is_true_record(played), turn < 2
+  require rules.are_chosen_blind(played.rounds, played.players, Field(played.at_dawn.appetite))
+
+  claim played.rounds[turn].moves.of(side) is :wait
+}
+
 pub proof fn dawn_finds_nobody_climbing(played: Match, side: Side) {
   require rules.is_true_record(played)
 

@@ -23,7 +23,14 @@ fn card(sentence: Str, small_print: List<Text> = []) -> Shot {
   :card(Card { sentences: [sentence], small_print })
 }
 
+spec fn turns_in(shots: [Shot]) -> [Int] {
+  shots.flat_map(shot => if shot is :turn(turn) { [Int(turn)] } else { [] })
+}
+
 pub fn write(played: Match) -> List<Shot> {
+  // Every turn gets one shot, in order.
+  claim turns_in(result) == range_list(0, 12)
+
   var shots: List<Shot> = [
     :card(Card {
       sentences: ["After You,", "After Seventeen Years"],
@@ -35,6 +42,8 @@ pub fn write(played: Match) -> List<Shot> {
   ]
 
   for turn in 0..turns_per_night {
+    invariant turns_in(shots) == range_list(0, turn)
+
     if card_before(played, turn) is some(announcement) { shots.push(:card(announcement)) }
     shots.push(:turn(turn))
     shots.append(shots_after(played, turn))
@@ -94,6 +103,8 @@ fn announce_rush(played: Match, turn: Turn, side: Side) -> Text {
 }
 
 fn shots_after(played: Match, turn: Turn) -> List<Shot> {
+  claim turns_in(result).is_empty()
+
   // The strategies all wait through the opening turns, which makes these two cards true.
   if turn == 0 { return [card("Nobody moved.")] }
   if turn == opening_turns - 1 { return [:eye, card("Still nobody moved.")] }
@@ -107,6 +118,8 @@ fn shots_after(played: Match, turn: Turn) -> List<Shot> {
 }
 
 fn closing_cards(played: Match) -> List<Shot> {
+  claim turns_in(result).is_empty()
+
   var shots = List<Shot>()
   for side in Side.all {
     buried = played.at_dawn.broods.of(side).buried
