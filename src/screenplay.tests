@@ -1,4 +1,5 @@
 import ./fixtures { Fixture, match_of }
+import ./tournament
 
 fn synopsis(played: Match) -> List<Text> {
   write(played).map(shot => match shot {
@@ -117,4 +118,105 @@ test "what the cards say about the night is true" (fixture: Fixture) {
       }
     }
   }
+}
+
+// Every line that a card could truthfully show once this many turns have been seen. A new wording
+// has to be added here, under whatever makes it true.
+fn true_lines(played: Match, shown: Int) -> List<Text> {
+  names = Side.all.map(side => played.players.of(side).strategy)
+  if shown == 0 {
+    return [
+      "After You,",
+      "After Seventeen Years",
+      "A standoff in one reel",
+      "The {names[0].title}",
+      "and the {names[1].title}",
+      "The {names[0].title}, in bowlers, {names[0].motto}.",
+      "The {names[1].title}, in top hats, {names[1].motto}.",
+      "Each of them thought, “After you.”",
+    ]
+  }
+
+  var lines = List<Text>()
+  seen = played.rounds[..shown]
+  eaten = seen.sum(round => round.arrivals.count(it => it.fate is :eaten))
+  if seen.all(round => round.moves.left is :wait and round.moves.right is :wait) {
+    lines += ["Nobody moved.", "Still nobody moved."]
+  }
+
+  if eaten == played.at_dawn.appetite {
+    lines += ["The birds could not manage another bite.", "They had eaten {eaten}."]
+  }
+
+  if shown == 12 { return lines + true_at_dawn(played) }
+  if played.rounds[shown].arrivals.size == 80 { lines.push("Then everybody went at once.") }
+  lines + Side.all.flat_map(side => true_of_next_move(played, shown, side))
+}
+
+fn true_of_next_move(played: Match, turn: Int, side: Side) -> List<Text> {
+  name = played.players.of(side).strategy.title
+  previous = played.rounds[turn - 1]
+  own = previous.after.broods.of(side)
+  match played.rounds[turn].moves.of(side) {
+    :wait => []
+    :feint(_) => ["The {name} only pretended to leave."]
+    :send(count) if count < own.buried => ["The {name} found {count} volunteers."]
+    :send(_) => {
+      var lines: List<Text> = ["The {name} could bear it no longer."]
+      if turn == 11 { lines.push("At the last minute, the {name} ran for it.") }
+      if own.safe > 0 { lines.push("One of their own had made it. The {name} ran.") }
+      if previous.moves.of(side.other()) is not :wait {
+        lines.push("Footsteps overhead! The {name} ran for it.")
+      }
+
+      lines
+    }
+  }
+}
+
+// The closing cards, in order.
+fn true_at_dawn(played: Match) -> List<Text> {
+  (left, right) = (played.players.left.strategy.title, played.players.right.strategy.title)
+  end = played.at_dawn
+  var lines = List<Text>()
+  for (name, buried) in [(left, end.broods.left.buried), (right, end.broods.right.buried)] {
+    if buried > 0 { lines.push("Dawn found {buried} {name} still being polite.") }
+  }
+
+  lead = end.points.left - end.points.right
+  winner = if lead > 0 { left } else { right }
+  lines.push(match lead.abs() {
+    0 => "Seventeen years, and it was a draw."
+    1 => "The {winner} won by 1 point."
+    else => "The {winner} won by {lead.abs()} points."
+  })
+
+  score = "{left} {end.points.left}, {right} {end.points.right}"
+  lines + [score, "The End", "Next showing in seventeen years"]
+}
+
+fn expect_only_true_lines(played: Match) {
+  var shown = 0, since_dawn = List<Text>()
+  for shot in write(played) {
+    if shot is :turn(_) { shown += 1 }
+    if shot is :dawn { since_dawn.clear() }
+    :card(card) = shot else continue
+
+    for line in card.sentences + card.small_print {
+      expect true_lines(played, shown).has(line)
+      since_dawn.push(line)
+    }
+  }
+
+  expect since_dawn == true_at_dawn(played)
+}
+
+test "no card has a line that isn't known to be true, even in its small print" (fixture: Fixture) {
+  expect_only_true_lines(fixture.play())
+}
+
+test "that goes for real tournaments, whose close matches have draws and one-point wins" {
+  matches = List.filled_by(40, seed => tournament.play(seed)).flat_map(it => it.matches)
+  expect matches.any(it => it.margin() == 0) and matches.any(it => it.margin() == 1)
+  for played in matches { expect_only_true_lines(played) }
 }
