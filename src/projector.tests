@@ -18,6 +18,7 @@ pub fn numbers(text: Str, separator: u8) -> List<F64> {
 
 pub fn Projector.new(svg: Str) -> Projector {
   var animations = Map<Text, Animation>(), texts = Map<Text, List<Text>>(), id = "", length = 0
+  var property = ""
 
   // An <svg> inside another would keep its own time.
   expect svg.count("<svg") <= 1
@@ -25,6 +26,7 @@ pub fn Projector.new(svg: Str) -> Projector {
     match token {
       :start(tag) if tag.name == "g" and tag.get("id") is some(name) => {
         id = name
+        property = tag.get("transform")?.cut('(').0 else "opacity"
         expect not animations.has(id)
         still = tag.get("opacity") else tag.get("transform")?.split('(').get(1)?.trim_suffix(")")
         if still is some(value) {
@@ -40,9 +42,16 @@ pub fn Projector.new(svg: Str) -> Projector {
         values = attribute(tag, "values").split(';').map(value => numbers(value, ' '))
 
         // A browser ignores an animation that breaks any of these.
+        expect attribute(tag, "attributename")
+          == if tag.name == "animate" { "opacity" } else { "transform" }
+        expect (tag.get("type") else "opacity") == property
         expect times.size == values.size and times[0] == 0.0
         expect times[times.size - 1] == F64(duration)
         for index in 1..times.size { expect times[index - 1] <= times[index] }
+
+        // Anything else would put it out of step with the rest, on this showing or the next.
+        expect attribute(tag, "repeatcount") == "indefinite"
+        expect tag.get("begin") is none and tag.get("calcmode") is none
         animations[id] = Animation { times, values }
       }
       :text(text) if not text.is_blank() => texts.get_or_insert(id, []).push(text.trim())
