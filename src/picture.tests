@@ -3,7 +3,7 @@
 import ./film
 import ./fixtures { Fixture, match_of }
 import ./screenplay
-import ./sides { Side }
+import ./sides { Pair, Side }
 import ./standoff { Match }
 import ./viewer { Frame, Mark, Viewer }
 
@@ -178,4 +178,65 @@ test "a card hides the picture, and can be read from top to bottom" {
     :card(card) = shot else return none
     (card.sentences + card.small_print).join(" ")
   })
+}
+
+fn distance(a: Mark, b: Mark) -> F64 { ((a.x - b.x).powi(2) + (a.y - b.y).powi(2)).sqrt() }
+
+const foot_of_tree = Mark { label: "cicada", x: middle, y: ground }
+
+fn place_of(viewer: Viewer, id: Str, time: Int) -> Mark {
+  [x, y] = viewer.screen.value(id, time) else panic("a position has two numbers")
+  Mark { label: "cicada", x, y }
+}
+
+// Follows a cicada from some time before it's out, and returns when it gets to the tree.
+fn follow_to_tree(viewer: Viewer, side: Side, id: Str, start: Int) -> Int {
+  var time = start
+  while distance(place_of(viewer, id, time), foot_of_tree) > 6.0 {
+    expect is_on(side, place_of(viewer, id, time)) and time < viewer.screen.length
+    time += 10
+  }
+
+  time
+}
+
+fn pupils(frame: Frame) -> List<Mark> { frame.drawings.filter(it => it.label == "bird-pupil") }
+
+fn is_near_a_bird(frame: Frame, place: Mark) -> Bool {
+  pupils(frame).any(eye => distance(eye, place) < 100.0)
+}
+
+test "cicadas reach the tree in the record's order, and a bird stoops for each that's eaten" (
+  fixture: Fixture,
+) {
+  set_time_limit(120s)
+  played = fixture.play()
+  viewer = Viewer(film.make(played))
+  var seats = Pair { left: 0, right: 0 }, previous = 0
+  for arrival in played.rounds.flat_map(round => round.arrivals) {
+    id = "{arrival.side}-{seats.of(arrival.side)}"
+    seats.of(arrival.side) += 1
+    var time = follow_to_tree(viewer, arrival.side, id, max(previous - 2000, 0))
+    expect time > previous
+    previous = time
+    if arrival.fate is not :eaten { continue }
+
+    // Only a bird that stoops is near the foot of the tree.
+    expect is_near_a_bird(viewer.frame(time), foot_of_tree)
+    while viewer.screen.shows("{id}-body", time) and time < previous + 500 { time += 10 }
+    expect not viewer.screen.shows("{id}-body", time)
+    expect is_near_a_bird(viewer.frame(time), place_of(viewer, id, time))
+  }
+}
+
+test "the birds sit back once they're full, and never while they're hungry" (fixture: Fixture) {
+  set_time_limit(120s)
+  played = fixture.play()
+  viewer = Viewer(film.make(played))
+  for turn, end in ends_of_turns(viewer) {
+    eaten = played.rounds[turn].after.eaten()
+    eyes = pupils(viewer.frame(end))
+    expect eyes.size == 2
+    expect eyes.all(eye => (eye.y < 314.0) == (0 < eaten and eaten == fixture.appetite))
+  }
 }
