@@ -240,3 +240,39 @@ test "the birds sit back once they're full, and never while they're hungry" (fix
     expect eyes.all(eye => (eye.y < 314.0) == (0 < eaten and eaten == fixture.appetite))
   }
 }
+
+test "the camera looks closely at each crowd, and then closes on one bird's eye" {
+  viewer = Viewer(film.make(match_of(:scouts, :echoes)))
+  screen = viewer.screen
+  var close_ups = List<Text>()
+  for time in 0..screen.length by 100 {
+    if screen.value("zoom", time)[0] < 3.0 { continue }
+
+    frame = viewer.frame(time)
+    iris_radius = screen.value("iris", time)[0] * 100.0
+    for kind in ["bowlers", "top hats"] {
+      if iris_radius > 600.0 and hats(viewer, frame, kind).size > 20 { close_ups.push(kind) }
+    }
+
+    center = Mark { label: "iris", x: middle, y: 326.0 }
+    if iris_radius < 50.0 and pupils(frame) is [eye] and distance(eye, center) < 15.0 {
+      close_ups.push("eye")
+    }
+  }
+
+  close_ups.dedup()
+  expect close_ups == ["bowlers", "top hats", "eye"]
+}
+
+test "every turn is seen through an open iris, and the sun only comes up after the last" {
+  viewer = Viewer(film.make(match_of(:stragglers, :commuters)))
+  screen = viewer.screen
+  for end in ends_of_turns(viewer) {
+    expect screen.value("iris", end)[0] > 6.0 and screen.value("sun", end)[1] > ground
+  }
+
+  var time = screen.length - 1
+  while board(viewer.frame(time)).is_empty() { time -= 100 }
+  expect board(viewer.frame(time)).contains(" Dawn ")
+    and screen.value("sun", time)[1] < ground - 50.0
+}
