@@ -39,6 +39,14 @@ pub proof fn dawn_finds_nobody_climbing(played: Match, side: Side) {
   claim counts.buried + counts.eaten + counts.safe == 40
 }
 
+// A match in which nobody ever moved would keep every other rule here.
+pub proof fn only_gentlefolk_miss_the_dawn(played: Match, side: Side) {
+  require rules.is_true_record(played), played.players.of(side).strategy is not :gentlefolk
+  require rules.are_chosen_blind(played.rounds, played.players, Field(played.at_dawn.appetite))
+
+  claim played.at_dawn.broods.of(side).buried == 0
+}
+
 // Take any two cicadas that came out in a night. If the earlier one lived, so did the later one, on
 // another spot that's worth no more.
 pub proof fn latecomers_never_do_better(

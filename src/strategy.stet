@@ -67,6 +67,12 @@ pub fn Player.choose(self, view: View) -> Move {
   // A move takes at least one cicada, and only those that are still buried.
   claim result is :wait or 1 <= result.footsteps() <= view.own.buried
   claim if view.heard.size < opening_turns { result is :wait }
+
+  // Only the Gentlefolk can miss the dawn.
+  claim if view.heard.size == 11 and view.own.buried > 0 and @strategy is not :gentlefolk {
+    result == :send(view.own.buried)
+  }
+
   claim never panics
 
   turn = view.heard.size

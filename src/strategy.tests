@@ -57,3 +57,55 @@ test "gentlefolk wait for a whole brood's footsteps, even if that means missing 
   expect move_of(:gentlefolk, [0, 0, 20, 0, 20]) == :send(40)
   expect move_of(:gentlefolk, silence(10) + [39]) == :wait
 }
+
+// Each strategy by itself, as its motto and NOTES.md describe it, once the opening turns are over.
+fn model(player: Player, own: Brood, heard: [Count]) -> Move {
+  turn = heard.size
+  everyone = Move.send(own.buried)
+  a_few = Move.send(min(player.party, own.buried))
+  heard_rush = heard[turn - 1] >= 12
+  match player.strategy {
+    :scouts if own.safe > 0 or turn == 11 => everyone
+    :scouts => if turn < player.cue { :wait } else { a_few }
+    :echoes => if heard_rush or turn >= player.nerve { everyone } else { :wait }
+    :bluffers if heard_rush or turn >= player.nerve => everyone
+    :bluffers => match turn - player.cue {
+      0 => :feint((own.buried + 1) / 2)
+      2 => :feint(own.buried)
+      else => :wait
+    }
+    :stragglers => if turn == 11 { everyone } else { :wait }
+    :hotheads => if turn < player.cue { :wait } else { everyone }
+    :commuters => if turn < player.cue {
+      :wait
+    } else {
+      :send((own.buried + 11 - turn) / (12 - turn))
+    }
+    :skeptics if own.safe > 0 or turn >= player.nerve => everyone
+    :skeptics => if heard_rush { a_few } else { :wait }
+    :gentlefolk => if heard.sum(it => Int(it)) < 40 { :wait } else { everyone }
+  }
+}
+
+test "every strategy agrees with its model, for all habits and in every turn" {
+  var players = List<Player>()
+  for strategy in Strategy.all {
+    for cue in 2..=7 {
+      for nerve in 8..=10 {
+        for party in 3..=6 { players.push(Player { strategy, cue, nerve, party }) }
+      }
+    }
+  }
+
+  own = each(Brood(), brood_after(5, 0), brood_after(4, 1), brood_after(39, 0))
+  for turn in 2..12 {
+    for earlier in [0, 12, 28] {
+      for latest in [0, 11, 12, 40] {
+        heard: List<Count> = [earlier] + silence(turn - 2) + [latest]
+        for player in players {
+          expect player.choose(View { own, heard }) == model(player, own, heard)
+        }
+      }
+    }
+  }
+}

@@ -72,3 +72,22 @@ test "broods that are level on points and wins keep the order of the table" {
   expect ranking([one, two])
     == [:echoes, :skeptics, :scouts, :hotheads, :bluffers, :stragglers, :commuters, :gentlefolk]
 }
+
+// Habits are the one other thing that a brood's moves depend on.
+test "a brood's habits give nothing away, since each one comes with every appetite" {
+  var seen = Set<(Appetite, Strategy, Text)>()
+  for seed in 0..1000 {
+    results = play(seed)
+
+    // The first brood's seven matches have everyone in them.
+    for played in results.matches[..7] {
+      for it in [played.players.left, played.players.right] {
+        for habit in ["cue {it.cue}", "nerve {it.nerve}", "party {it.party}"] {
+          seen.add((results.appetite, it.strategy, habit))
+        }
+      }
+    }
+  }
+
+  expect seen.size == 9 * 8 * (6 + 3 + 4)
+}
