@@ -19,9 +19,7 @@ pub proof fn a_feint_moves_nobody(played: Match, turn: Turn, side: Side) {
   claim round.after.points.of(side) == before.points.of(side)
 
   prove rules.follows(round, before)
-  prove rules.tallies(round.arrivals, side, before, round.after)
   prove every arrival in round.arrivals { rules.score(arrival, side) == 0 }
-  prove round.arrivals.sum(it => rules.score(it, side)) == 0
 }
 
 // This is why every film can say, "Still nobody moved."
@@ -70,6 +68,8 @@ pub proof fn latecomers_never_do_better(
   fate_goes_by_place(played, turn, at)
   fate_goes_by_place(played, later_turn, later_at)
   if turn < later_turn { later_turns_come_later(played, turn, later_turn) }
+
+  // So the later one has the higher perch number, and the tree does the rest.
   if played.rounds[turn].arrivals[at].fate is :safe(perch)
       and played.rounds[later_turn].arrivals[later_at].fate is :safe(later_perch) {
     tree.best_branches_go_first(perch, later_perch)
@@ -81,20 +81,11 @@ spec fn ahead_of(played: Match, turn: Int) -> Int {
   rules.arrived(rules.field_before(played.rounds, turn, Field(played.at_dawn.appetite)))
 }
 
-proof fn appetite_is_fixed(played: Match, turn: Turn) {
-  require rules.is_true_record(played)
-  claim played.rounds[turn].after.appetite == played.at_dawn.appetite
-
-  if turn > 0 { appetite_is_fixed(played, turn - 1) }
-}
-
 proof fn fate_goes_by_place(played: Match, turn: Turn, at: Size) {
   require rules.is_true_record(played), at < played.rounds[turn].arrivals.size
 
   spec fate = played.rounds[turn].arrivals[at].fate
   claim rules.is_due(fate, ahead_of(played, turn) + at, played.at_dawn.appetite)
-
-  appetite_is_fixed(played, turn)
 }
 
 proof fn later_turns_come_later(played: Match, turn: Turn, later_turn: Turn) {

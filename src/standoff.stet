@@ -117,11 +117,12 @@ pub fn play(players: Pair<Player>, appetite: Appetite, edit rng: random.Rng) -> 
   for turn in 0..turns_per_night {
     invariant rounds.size == turn and standoff.players == players
     invariant standoff.field == rules.field_before(rounds, turn, midnight)
-    invariant standoff.field.appetite == appetite
-    invariant rules.follow_on(rounds, midnight)
     invariant rules.was_heard(standoff.heard.left, rounds, :left)
     invariant rules.was_heard(standoff.heard.right, rounds, :right)
     invariant rules.are_chosen_blind(rounds, players, midnight)
+
+    // The record is true so far.
+    invariant rules.follow_on(rounds, midnight)
 
     rounds.push(standoff.play_turn(edit rng))
   }

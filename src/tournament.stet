@@ -42,11 +42,8 @@ pub fn play(seed: Int) -> Tournament {
 
   var matches = List<Match>()
   for index, left in players {
+    // The broods before this one have added 7, 6, 5… matches.
     invariant matches.size * 2 == index * (15 - index)
-    invariant every played in matches {
-      is_fair(played, appetite) and is_cast_from(played, players)
-    }
-
     invariant every a: Strategy {
       every b: Strategy { meetings(matches, a, b) == Int(is_done(a, b, index, 0)) }
     }

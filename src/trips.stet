@@ -51,10 +51,7 @@ pub fn schedule(round: Round, start: Int) -> List<Trip> {
   var seats = Pair { left: first_seat(round, :left), right: first_seat(round, :right) }
   var trips = List<Trip>(), leaves = start
   for index, arrival in round.arrivals {
-    invariant trips.size == index and every at, trip in trips { is_trip_of(trip, round, at) }
     invariant every side: Side { seats.of(side) == next_seat(round, side, index) }
-    invariant every at in 1..trips.size { trips[at - 1].arrives < trips[at].arrives }
-    invariant every trip in trips { start <= trip.leaves < trip.arrives < trip.ends }
     invariant start <= leaves and every trip in trips { trip.arrives < leaves + shaft_ms + walk_ms }
 
     is_eaten = arrival.fate is :eaten
