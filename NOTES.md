@@ -22,7 +22,8 @@
   when its nerve goes and how many scouts it sends. A brood remembers nothing between matches.
 - A brood never plays itself.
 - Everyone who comes out is eaten or safe by the end of that turn, even the last.
-- The Gentlefolk never go until they've heard 40 footsteps, and so can miss the dawn.
+- The Gentlefolk never go until they've heard 40 footsteps, and so can miss the dawn. Every other
+  brood is out by the last turn.
 - Broods with equal points are ranked by matches won, and then in the order of the `Strategy` table.
 - Of equally close matches, the film shows the one with the fewest still turns, and then the first.
 - The film hurries through still turns, but leaves none out.

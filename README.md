@@ -24,28 +24,61 @@ replaced. The command exits with 1 if it can't save the film, and with 2 for a w
   smallest gap in points.
 
 ## What's proved
+These hold for every seed.
+
+**A match,** as it's recorded for the standings and the film:
 - A brood's buried, climbing, eaten and safe always add up to 40. The buried never grow in number,
   and the eaten and the safe never shrink.
-- The birds never eat more than their appetite, and nobody is safe until they're full.
-- Each survivor takes the next free perch and scores its points. No two perches are the same place on
-  a branch, and a later one is never worth more.
+- It has twelve turns, each starting where the last one ended. In each, as many come out as were
+  sent, a wait or a feint moves nobody, and nobody is left climbing. A brood's counts and points
+  change by just what that turn's arrivals show.
+- The birds eat the first that come, and never more than their appetite. The rest take the perches in
+  order, and score the points given above. No two get the same place on a branch, and a latecomer's
+  is never worth more.
 - Both moves of a turn are chosen before either is made. A brood's move depends only on its own rule
   and habits, its own four counts and the number of footsteps that it heard in earlier turns.
-- A brood only moves cicadas that are still buried, and never in the first two turns.
-- The match that's picked as closest has the smallest gap of all that it's picked from.
+- A brood only moves cicadas that are still buried, and never in the first two turns. Only the
+  Gentlefolk can have any still buried at dawn.
+
+**The tournament:**
+- Every two broods meet once, and none meets itself. All 28 matches have the same appetite, from 16 to
+  24, and a brood has the same habits in each. Playing them never panics.
+- The standings have one row for each brood, whose seven numbers are its totals over those matches.
+  They go by points, then by wins, and then by the order of the `Strategy` table.
+- The closest match has the smallest gap, then the fewest still turns, and then comes first. That's
+  the match that the command hands to the film and to the report.
+
+**The film's plan:** the screenplay has one shot for each turn, in order. A turn's schedule has one
+trip for each arrival, with the same brood and fate, and they reach the tree in the record's order.
+
+The proofs stop there. They say nothing of the SVG, the cards' words, the printed text or the saving
+of the file, and don't rule out a panic in making those.
 
 ## What's only tested
-- That each strategy does what its rule says, that as many come out as were sent, and that neither
-  side is favored.
-- That every pairing is played once, that the standings add up and that the match picked is the one
-  that's saved.
+- That each strategy does what its rule says, by examples and against a plain model. That neither
+  side is favored, and that a brood's habits don't follow from the birds' appetite.
+- That the printed text and the saved file are those of the seed's tournament.
 - That the film shows the match as played. The tests play back the SVG's own text, and compare each
-  cicada, the scoreboard and the footsteps with the record of every turn. They check the title cards
-  against the record too. A Python 3 script checks that the file is well formed and all gray.
+  cicada, the scoreboard and the footsteps with the record of every turn. They also work out what's
+  visible in a frame, and where, and check:
+  - that each name is beside its own counts, and each brood wears the hats that its card says
+  - that the tags on the branches add up to the points
+  - that footsteps are shown over the brood that hears them
+  - that cicadas reach the tree in order, that a bird stoops for each one that's eaten, and that the
+    birds only sit back once they're full
+  - the close-ups, the sunrise, and that a card covers the picture
+- That every line of every title card is true of the record.
+- That the file is well formed and all gray, by a Python 3 script.
 
-How the film looks was checked by eye, in Chromium only.
+The tests' player is a model of a browser. It knows where a drawing stands, but not how it looks, and
+only solid rectangles hide things from it. How the film looks was checked by eye, in Chromium only.
+
+## What's checked as it runs
+Making the film stops with a panic, and saves nothing, if an animation's steps are out of order or
+run past the end, or if the birds are shown eating more than their appetite.
 
 ## The code
-In src/, `brood`, `field`, `strategy`, `standoff` and `tournament` play the game. `screenplay` turns
-the record of a match into shots and cards, and `film` shoots them, with a module for each layer of
-the picture. The fixed drawings are in src/art/.
+In src/, `brood`, `field`, `strategy`, `standoff` and `tournament` play the game. `rules` says what a
+true record of a match is, and `fair_play` proves what can't happen in one. `screenplay` turns the
+record into shots and cards, and `film` shoots them, with a module for each layer of the picture. The
+fixed drawings are in src/art/. The film's tests watch it through `projector` and `viewer`.

@@ -1,6 +1,5 @@
-// The rules of a match, as claims put them. Nothing here runs. It works from the record and from
-// the numbers in README.md, and not by the helpers that play the match, so that a slip in one of
-// those can't change the rules to suit itself.
+// The rules of a match, as claims put them. Nothing here runs. It has its own `sent`, `footsteps`
+// and `worth`, so that a slip in the code's can't change the rules to suit itself.
 import ./brood { Count }
 import ./field { Fate, Field }
 import ./sides { Pair, Side }
