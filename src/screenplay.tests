@@ -56,6 +56,18 @@ test "the cards for other ways that a night can go" {
   expect tells(match_of(:gentlefolk, :gentlefolk), "it was a draw. / Gentlefolk 0, Gentlefolk 0")
 }
 
+fn filmed(seed: Int) -> Match { tournament.closest(tournament.play(seed).matches) }
+
+test "a rush isn't put down to footsteps that the brood took no notice of" {
+  // Hotheads go whatever they hear.
+  expect tells(filmed(10), "The Hotheads could bear it no longer. | 5")
+
+  // Three footsteps don't move Bluffers, and a feint only gets a few scouts out of Skeptics.
+  both = "The Bluffers could bear it no longer. / The Skeptics could bear it no longer."
+  expect tells(filmed(6), "{both} | 10")
+  expect tells(filmed(5), "{both} | 9")
+}
+
 test "every turn is shown once and in order, and nobody has moved when the card says so" (
   fixture: Fixture,
 ) {
