@@ -167,23 +167,45 @@ fn true_lines(played: Match, shown: Int) -> List<Text> {
 
 fn true_of_next_move(played: Match, turn: Int, side: Side) -> List<Text> {
   name = played.players.of(side).strategy.title
-  previous = played.rounds[turn - 1]
-  own = previous.after.broods.of(side)
+  own = played.rounds[turn - 1].after.broods.of(side)
   match played.rounds[turn].moves.of(side) {
     :wait => []
     :feint(_) => ["The {name} only pretended to leave."]
     :send(count) if count < own.buried => ["The {name} found {count} volunteers."]
-    :send(_) => {
-      var lines: List<Text> = ["The {name} could bear it no longer."]
-      if turn == 11 { lines.push("At the last minute, the {name} ran for it.") }
-      if own.safe > 0 { lines.push("One of their own had made it. The {name} ran.") }
-      if previous.moves.of(side.other()) is not :wait {
-        lines.push("Footsteps overhead! The {name} ran for it.")
-      }
-
-      lines
-    }
+    :send(_) => true_reasons_to_run(played, turn, side)
   }
+}
+
+// A card about a rush says why it happened. That's only true if it's something that this brood acts
+// on, so it isn't enough that there were footsteps, or that one of them had made it.
+fn true_reasons_to_run(played: Match, turn: Int, side: Side) -> List<Text> {
+  player = played.players.of(side)
+  name = player.strategy.title
+  previous = played.rounds[turn - 1]
+  heard = previous.moves.of(side.other()).footsteps()
+  has_survivors = previous.after.broods.of(side).safe > 0
+
+  is_startled = match player.strategy {
+    :echoes | :bluffers => heard >= 12
+    :gentlefolk => heard > 0
+    else => false
+  }
+
+  is_out_of_patience = match player.strategy {
+    :echoes | :bluffers | :skeptics => turn >= player.nerve
+    :hotheads => turn >= player.cue
+    else => false
+  }
+
+  var lines = List<Text>()
+  if turn == 11 { lines.push("At the last minute, the {name} ran for it.") }
+  if is_startled { lines.push("Footsteps overhead! The {name} ran for it.") }
+  if is_out_of_patience { lines.push("The {name} could bear it no longer.") }
+  if has_survivors and player.strategy is :scouts | :skeptics {
+    lines.push("One of their own had made it. The {name} ran.")
+  }
+
+  lines
 }
 
 // The closing cards, in order.
