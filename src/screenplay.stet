@@ -3,7 +3,7 @@ import ./brood { brood_size }
 import ./report
 import ./sides { Side }
 import ./standoff { Match }
-import ./strategy { Turn, opening_turns, turns_per_night }
+import ./strategy { Turn, View, opening_turns, turns_per_night }
 
 pub data Card { sentences: List<Text>, small_print: List<Text> = [] }
 
@@ -90,16 +90,23 @@ fn announce(played: Match, turn: Turn, side: Side) -> Text? {
 
 fn announce_rush(played: Match, turn: Turn, side: Side) -> Text {
   name = played.title(side)
-  previous = played.rounds[turn - 1]
   if turn == turns_per_night - 1 {
     "At the last minute, the {name} ran for it."
-  } else if previous.after.broods.of(side).safe > 0 {
+  } else if played.rounds[turn - 1].after.broods.of(side).safe > 0 {
     "One of their own had made it. The {name} ran."
-  } else if previous.moves.of(side.other()).footsteps() > 0 {
+  } else if is_startled(played, turn, side) {
     "Footsteps overhead! The {name} ran for it."
   } else {
     "The {name} could bear it no longer."
   }
+}
+
+// Whether a brood would have done something else in this turn, had the last one been silent.
+fn is_startled(played: Match, turn: Turn, side: Side) -> Bool {
+  var heard = played.rounds[..turn - 1].map(it => it.moves.of(side.other()).footsteps())
+  heard.push(0)
+  view = View { own: played.rounds[turn - 1].after.broods.of(side), heard }
+  played.players.of(side).choose(view) != played.rounds[turn].moves.of(side)
 }
 
 fn shots_after(played: Match, turn: Turn) -> List<Shot> {
