@@ -41,6 +41,9 @@ check_film(read("standoff.svg"), printed)
 assert run("--out", "again.svg") == printed
 assert read("again.svg") == read("standoff.svg")
 
+# A film that's piped to another program is the film, and nothing else.
+assert run("--out", "/dev/stdout") == read("standoff.svg"), "the piped film isn't the saved one"
+
 for seed in [*range(40), -(2**63), 2**63 - 1]:
     printed = run(f"--seed={seed}", "--out", "film.svg")
     check_film(read("film.svg"), printed)
