@@ -1,0 +1,61 @@
+#!/usr/bin/env python3
+"""Wherever the film and standard output go, the film arrives whole and so do the standings."""
+import itertools
+import os
+import subprocess
+from pathlib import Path
+
+PROGRAM = os.environ["PROGRAM"]
+standings = subprocess.run([PROGRAM], check=True, capture_output=True).stdout
+film = Path("standoff.svg").read_bytes()
+
+os.symlink("/dev/stdout", "to-stdout")
+os.symlink("standoff.svg", "to-film")
+
+# Where each --out leads. 1 is standard output, and None is no --out at all.
+outs = {
+    None: "standoff.svg",
+    "./standoff.svg": "standoff.svg",
+    "to-film": "standoff.svg",
+    "other.svg": "other.svg",
+    "/dev/stdout": 1,
+    "/dev/fd/1": 1,
+    "to-stdout": 1,
+    "/dev/null": "/dev/null",
+}
+
+
+def run(out, stdout):
+    """Returns what each place holds afterwards, leaving out those that are empty."""
+    files = ["standoff.svg", "other.svg"]
+    for name in files:
+        Path(name).write_bytes(b"")
+
+    command = [PROGRAM] + (["--out", out] if out else [])
+    if stdout == "pipe":
+        done = subprocess.run(command, check=True, capture_output=True)
+    else:
+        with open(stdout, "wb") as file:
+            done = subprocess.run(command, check=True, stdout=file, stderr=subprocess.PIPE)
+
+    places = {name: Path(name).read_bytes() for name in files}
+    places.update(pipe=done.stdout, stderr=done.stderr)
+    return {place: held for place, held in places.items() if held}
+
+
+wrong = []
+for out, stdout in itertools.product(outs, ["pipe", "standoff.svg", "other.svg", "/dev/null"]):
+    if (out, stdout) == ("to-stdout", "/dev/null"):
+        # The runtime won't follow a link to a device, so this film can't be saved.
+        done = subprocess.run([PROGRAM, "--out", out], stdout=subprocess.DEVNULL, stderr=subprocess.PIPE)
+        assert done.returncode == 1 and b"the film wasn't saved" in done.stderr
+        continue
+
+    film_place = stdout if outs[out] == 1 else outs[out]
+    is_taken = film_place == stdout != "/dev/null"
+    expected = {film_place: film, "stderr" if is_taken else stdout: standings}
+    expected.pop("/dev/null", None)
+    if run(out, stdout) != expected:
+        wrong.append(f"--out {out} > {stdout}")
+
+assert not wrong, f"{len(wrong)} cases lost or mixed up their output: {wrong}"
