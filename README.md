@@ -9,7 +9,9 @@ film: an animated SVG of a minute or two, which loops in a web browser. The film
     tmp/main --seed 6 --out bluff.svg      # another night, on which the Bluffers try their luck
 
 The same seed always gives the same standings and film. The default is 17. An existing film is
-replaced. The command exits with 1 if it can't save the film, and with 2 for a wrong option.
+replaced. If the film goes where standard output does, as with `--out /dev/stdout | gzip`, the
+standings are printed to standard error. The command exits with 1 if it can't save the film or write
+to standard output, and with 2 for a wrong option.
 
 ## The game
 - A match is two broods of 40, and twelve half-hour turns from midnight to dawn.

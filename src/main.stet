@@ -28,15 +28,30 @@ fn main() -> u8 {
   results = tournament.play(options.seed)
   closest = tournament.closest(results.matches)
 
-  // The film is saved first, so that a reader who stops early, as `head` does, can't lose it.
+  // This has to be asked before the save, which replaces the file.
   path: Path = options.out?.path() else "standoff.svg"
+  does_film_take_stdout = takes_stdout(path)
+
+  // The film is saved first, so that a reader who stops early, as `head` does, can't lose it.
   io.save_or_print(path, add => add(film.make(closest))) catch e {
     return io.report(1, "after-you: the film wasn't saved: {e}")
   }
 
-  io.with_stdout(add => add(report.describe(results, closest))) catch e {
+  standings = report.describe(results, closest)
+  if does_film_take_stdout {
+    io.print_error(standings.trim_end())
+    return 0
+  }
+
+  io.with_stdout(add => add(standings)) catch e {
     return io.report(1, "after-you: the standings are incomplete: {e}")
   }
 
   0
+}
+
+// Whether this is the file or the pipe that standard output goes to, by any name. A terminal or
+// /dev/null can be shared. If the path can't be looked at, it's for the save to say why.
+fn takes_stdout(path: Path) -> Bool {
+  (io.is_same_file(path, "/dev/stdout") and io.stat(path)?.kind != :char_device) catch _ { false }
 }
