@@ -26,5 +26,5 @@
   brood is out by the last turn.
 - Broods with equal points are ranked by matches won, and then in the order of the `Strategy` table.
 - Of equally close matches, the film shows the one with the fewest still turns, and then the first.
-- A card only puts a rush down to footsteps if the brood would have stayed without them.
+- A card only puts a rush down to footsteps if they're enough to send that brood out.
 - The film hurries through still turns, but leaves none out.

@@ -90,23 +90,20 @@ fn announce(played: Match, turn: Turn, side: Side) -> Text? {
 
 fn announce_rush(played: Match, turn: Turn, side: Side) -> Text {
   name = played.title(side)
+  view = View {
+    own: played.rounds[turn - 1].after.broods.of(side),
+    heard: played.rounds[..turn].map(it => it.moves.of(side.other()).footsteps()),
+  }
+
   if turn == turns_per_night - 1 {
     "At the last minute, the {name} ran for it."
-  } else if played.rounds[turn - 1].after.broods.of(side).safe > 0 {
+  } else if view.own.safe > 0 {
     "One of their own had made it. The {name} ran."
-  } else if is_startled(played, turn, side) {
+  } else if played.players.of(side).is_startled(view) {
     "Footsteps overhead! The {name} ran for it."
   } else {
     "The {name} could bear it no longer."
   }
-}
-
-// Whether a brood would have done something else in this turn, had the last one been silent.
-fn is_startled(played: Match, turn: Turn, side: Side) -> Bool {
-  var heard = played.rounds[..turn - 1].map(it => it.moves.of(side.other()).footsteps())
-  heard.push(0)
-  view = View { own: played.rounds[turn - 1].after.broods.of(side), heard }
-  played.players.of(side).choose(view) != played.rounds[turn].moves.of(side)
 }
 
 fn shots_after(played: Match, turn: Turn) -> List<Shot> {

@@ -68,6 +68,13 @@ test "a rush isn't put down to footsteps that the brood took no notice of" {
   expect tells(filmed(5), "{both} | 9")
 }
 
+test "a brood that hears a rush just as its nerve goes still runs for the footsteps" {
+  played = filmed(1)
+  nerve = played.players.left.nerve
+  expect played.rounds[nerve - 1].moves.right.sent() >= 12
+  expect tells(played, "Footsteps overhead! The Bluffers ran for it. | {nerve}")
+}
+
 test "every turn is shown once and in order, and nobody has moved when the card says so" (
   fixture: Fixture,
 ) {

@@ -63,6 +63,17 @@ pub fn Player.draw(strategy: Strategy, edit rng: random.Rng) -> Player {
   }
 }
 
+fn View.has_heard_rush(self) -> Bool { @heard.last() is some(count) and count >= rush_footsteps }
+
+// Whether the footsteps that it has heard are enough to send the whole brood out.
+pub fn Player.is_startled(self, view: View) -> Bool {
+  match @strategy {
+    :echoes | :bluffers => view.has_heard_rush()
+    :gentlefolk => view.heard.sum(count => Int(count)) >= brood_size
+    else => false
+  }
+}
+
 pub fn Player.choose(self, view: View) -> Move {
   // A move takes at least one cicada, and only those that are still buried.
   claim result is :wait or 1 <= result.footsteps() <= view.own.buried
@@ -84,21 +95,21 @@ pub fn Player.choose(self, view: View) -> Move {
   is_last_turn = turn == turns_per_night - 1
   has_lost_nerve = turn >= @nerve
   has_survivors = view.own.safe > 0
-  heard_rush = view.heard[turn - 1] >= rush_footsteps
+  is_startled = @is_startled(view)
 
   match @strategy {
     :scouts if has_survivors or is_last_turn => rush
     :scouts if turn >= @cue => scout
-    :echoes if heard_rush or has_lost_nerve => rush
-    :bluffers if heard_rush or has_lost_nerve => rush
+    :echoes if is_startled or has_lost_nerve => rush
+    :bluffers if is_startled or has_lost_nerve => rush
     :bluffers if turn == @cue => :feint(buried.ceil_div(2))
     :bluffers if turn == @cue + 2 => :feint(buried)
     :stragglers if is_last_turn => rush
     :hotheads if turn >= @cue => rush
     :commuters if turn >= @cue => :send(buried.ceil_div(turns_per_night - turn))
     :skeptics if has_survivors or has_lost_nerve => rush
-    :skeptics if heard_rush => scout
-    :gentlefolk if view.heard.sum(count => Int(count)) >= brood_size => rush
+    :skeptics if view.has_heard_rush() => scout
+    :gentlefolk if is_startled => rush
     else => :wait
   }
 }
