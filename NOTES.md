@@ -4,8 +4,13 @@
 - May a brood learn from its own losses? The spec says that broods don't know the birds' appetite,
   yet scouts are pointless unless a brood hears what became of them. So a brood knows its own four
   counts, and may guess from those. It isn't told its points, which would give the other brood away.
+  In about two films in five, a brood that's still waiting has lost exactly the birds' appetite and
+  has a survivor, so it knows that they're full. The alternative is to tell it only how many are
+  still buried, which would leave the Scouts and the Skeptics with nothing to learn.
 - What does a brood get for cicadas that are still buried at dawn? Here they stay buried and score
-  nothing, just as if they had been eaten.
+  nothing, just as if they had been eaten. It only happens to the Gentlefolk, who usually come last.
+- Should the standings go by points or by wins? Here it's points, so on about four seeds in five
+  some brood has won more matches than the one at the top.
 
 ## Rules that must always hold
 1. Every cicada is always counted as buried, climbing, eaten or safe, and only ever moves forward.

@@ -50,16 +50,19 @@ These hold for every seed.
 - The closest match has the smallest gap, then the fewest still turns, and then comes first. That's
   the match that the command hands to the film and to the report.
 
-**The film's plan:** the screenplay has one shot for each turn, in order. A turn's schedule has one
-trip for each arrival, with the same brood and fate, and they reach the tree in the record's order.
+**The film's plan:** the list of shots has every turn once, in order. When a turn is timed for the
+screen, each cicada that came out keeps its brood, its fate and its place in the queue.
 
-The proofs stop there. They say nothing of the SVG, the cards' words, the printed text or the saving
-of the file, and don't rule out a panic in making those.
+The proofs stop there. They don't say that the film follows its plan, or that the printed table is
+the standings of all 28 matches. They say nothing of the cards' words or the saving of the file, and
+only rule out a panic while the matches are played.
 
 ## What's only tested
 - That each strategy does what its rule says, by examples and against a plain model. That neither
-  side is favored, and that a brood's habits don't follow from the birds' appetite.
-- That the printed text and the saved file are those of the seed's tournament.
+  side tends to reach the tree first when both come out together, and that a brood's habits don't
+  follow from the birds' appetite.
+- That the printed text and the saved file are those of the seed's tournament, and that both arrive
+  whole through pipes, links and redirections.
 - That the film shows the match as played. The tests play back the SVG's own text, and compare each
   cicada, the scoreboard and the footsteps with the record of every turn. They also work out what's
   visible in a frame, and where, and check:
@@ -69,7 +72,7 @@ of the file, and don't rule out a panic in making those.
   - that cicadas reach the tree in order, that a bird stoops for each one that's eaten, and that the
     birds only sit back once they're full
   - the close-ups, the sunrise, and that a card covers the picture
-- That every line of every title card is true of the record.
+- That every line of every title card is true of the record, including the reason it gives for a rush.
 - That the file is well formed and all gray, by a Python 3 script.
 
 The tests' player is a model of a browser. It knows where a drawing stands, but not how it looks, and
