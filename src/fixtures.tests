@@ -1,5 +1,6 @@
-// Matches for the film's tests to show.
+// Broods and matches for the tests to share.
 import random
+import ./brood { Brood, Count }
 import ./field { Appetite }
 import ./sides { Pair }
 import ./standoff { Match }
@@ -17,4 +18,12 @@ pub fn match_of(left: Strategy, right: Strategy, appetite: Appetite = 20) -> Mat
   player = Player { strategy: left, cue: 3, nerve: 9, party: 4 }
   players = Pair { left: player, right: Player { ..player, strategy: right } }
   Fixture { players, appetite, seed: 0 }.play()
+}
+
+pub fn brood_after(eaten: Count, safe: Count) -> Brood {
+  var own = Brood()
+  own.emerge(eaten + safe)
+  for _ in 0..eaten { own.lose_one() }
+  for _ in 0..safe { own.perch_one() }
+  own
 }

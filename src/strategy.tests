@@ -1,17 +1,11 @@
+import ./fixtures { brood_after }
+
 // The move of a brood whose cue is turn 3, whose nerve goes in turn 9 and whose party is 4.
 fn move_of(strategy: Strategy, heard: List<Count>, own: Brood = Brood()) -> Move {
   Player { strategy, cue: 3, nerve: 9, party: 4 }.choose(View { own, heard })
 }
 
 fn silence(turns: Size) -> List<Count> { List.filled_by(turns, _ => 0) }
-
-fn brood_after(eaten: Count, safe: Count) -> Brood {
-  var own = Brood()
-  own.emerge(eaten + safe)
-  for _ in 0..eaten { own.lose_one() }
-  for _ in 0..safe { own.perch_one() }
-  own
-}
 
 test "scouts go a few at a time, until one lives or time runs out" {
   expect move_of(:scouts, silence(2)) == :wait
