@@ -38,8 +38,9 @@ pub proof fn dawn_finds_nobody_climbing(played: Match, side: Side) {
 }
 
 // A match in which nobody ever moved would keep every other rule here.
-pub proof fn only_gentlefolk_miss_the_dawn(played: Match, side: Side) {
-  require rules.is_true_record(played), played.players.of(side).strategy is not :gentlefolk
+pub proof fn only_gentlefolk_and_entered_broods_miss_the_dawn(played: Match, side: Side) {
+  require rules.is_true_record(played)
+  require played.players.of(side) is :built_in(brood) and brood.strategy is not :gentlefolk
   require rules.are_chosen_blind(played.rounds, played.players, Field(played.at_dawn.appetite))
 
   claim played.at_dawn.broods.of(side).buried == 0

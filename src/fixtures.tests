@@ -2,22 +2,34 @@
 import random
 import ./brood { Brood, Count }
 import ./field { Appetite }
+import ./player { Player }
 import ./sides { Pair }
 import ./standoff { Match }
-import ./strategy { Player, Strategy }
+import ./strategy { BuiltIn, Strategy }
 
-pub data Fixture { players: Pair<Player>, appetite: Appetite, seed: Int }
+pub data Fixture { players: Pair<BuiltIn>, appetite: Appetite, seed: Int }
 
 pub fn Fixture.play(self) -> Match {
   var rng = random.new(@seed)
-  standoff.play(@players, @appetite, edit rng)
+  standoff.play(
+    Pair { left: Player.built_in(@players.left), right: Player.built_in(@players.right) },
+    @appetite,
+    edit rng,
+  )
 }
 
-// Both broods have their cue in turn 3, lose their nerve in turn 9 and send 4 scouts at a time.
+// It has its cue in turn 3, loses its nerve in turn 9 and sends 4 scouts at a time.
+pub fn built_in(strategy: Strategy) -> Player {
+  :built_in(BuiltIn { strategy, cue: 3, nerve: 9, party: 4 })
+}
+
+pub fn match_between(left: Player, right: Player, appetite: Appetite = 20) -> Match {
+  var rng = random.new(0)
+  standoff.play(Pair { left, right }, appetite, edit rng)
+}
+
 pub fn match_of(left: Strategy, right: Strategy, appetite: Appetite = 20) -> Match {
-  player = Player { strategy: left, cue: 3, nerve: 9, party: 4 }
-  players = Pair { left: player, right: Player { ..player, strategy: right } }
-  Fixture { players, appetite, seed: 0 }.play()
+  match_between(built_in(left), built_in(right), appetite)
 }
 
 pub fn brood_after(eaten: Count, safe: Count) -> Brood {

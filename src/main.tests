@@ -58,14 +58,14 @@ test "says so when the film can't be saved" with scenarios {
 // A row of the standings, as its words.
 fn printed_row(row: tournament.Standing) -> Text {
   results = "{row.points} {row.won} {row.drawn} {row.lost}"
-  "{row.strategy.title} {results} {row.safe} {row.eaten} {row.buried} {row.strategy.motto}"
+  "{row.player.title()} {results} {row.safe} {row.eaten} {row.buried} {row.player.motto()}"
 }
 
 test "what's printed and saved is that seed's tournament, whatever the seed" (seed: Int)
     with scenarios {
   results = tournament.play(seed)
   closest = tournament.closest(results.matches)
-  (left, right) = (closest.players.left.strategy, closest.players.right.strategy)
+  (left, right) = (closest.players.left, closest.players.right)
   points = closest.at_dawn.points
   with_tool(() => {
     run = run_command("--seed={seed}")
@@ -74,7 +74,9 @@ test "what's printed and saved is that seed's tournament, whatever the seed" (se
 
     lines = run.stdout.lines().map(line => line.words().list().join(" "))
     expect lines.size == 13 and lines[0].contains(" room for {results.appetite} cicadas ")
-    expect lines[3..11] == tournament.standings(results.matches).map(row => printed_row(row))
-    expect lines[12] == "Closest match: {left.title} {points.left}, {right.title} {points.right}."
+    expect lines[3..11]
+      == tournament.standings(results.players, results.matches).map(row => printed_row(row))
+    expect lines[12]
+      == "Closest match: {left.title()} {points.left}, {right.title()} {points.right}."
   })
 }

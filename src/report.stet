@@ -9,9 +9,9 @@ fn standings_table(standings: [Standing]) -> Text {
   ]
   for row in standings {
     numbers = [row.points, row.won, row.drawn, row.lost, row.safe, row.eaten, row.buried]
-    var cells: List<Text> = [row.strategy.title]
+    var cells: List<Text> = [row.player.title()]
     for number in numbers { cells.push("{number}") }
-    cells.push(row.strategy.motto)
+    cells.push(row.player.motto())
     rows.push(cells)
   }
 
@@ -27,7 +27,7 @@ pub fn describe(results: Tournament, closest: Match) -> Text {
   """
     {results.matches.size} matches. The birds had room for {results.appetite} cicadas in each, but nobody was told.
 
-    {standings_table(tournament.standings(results.matches))}
+    {standings_table(tournament.standings(results.players, results.matches))}
     Closest match: {score_line(closest)}.
 
     """

@@ -57,7 +57,7 @@ fn cast_card(played: Match) -> Shot {
   :card(Card {
     sentences: ["The {played.title(:left)}", "and the {played.title(:right)}"],
     small_print: Side.all.map(side => {
-      "The {played.title(side)}, in {hats(side)}, {played.players.of(side).strategy.motto}."
+      "The {played.title(side)}, in {hats(side)}, {played.players.of(side).motto()}."
     }),
   })
 }
@@ -99,7 +99,7 @@ fn announce_rush(played: Match, turn: Turn, side: Side) -> Text {
     "At the last minute, the {name} ran for it."
   } else if view.own.safe > 0 {
     "One of their own had made it. The {name} ran."
-  } else if played.players.of(side).is_startled(view) {
+  } else if played.players.of(side) is :built_in(brood) and brood.is_startled(view) {
     "Footsteps overhead! The {name} ran for it."
   } else {
     "The {name} could bear it no longer."

@@ -70,7 +70,8 @@ test "a rush isn't put down to footsteps that the brood took no notice of" {
 
 test "a brood that hears a rush just as its nerve goes still runs for the footsteps" {
   played = filmed(1)
-  nerve = played.players.left.nerve
+  :built_in(bluffers) = played.players.left else panic("nobody was entered")
+  nerve = bluffers.nerve
   expect played.rounds[nerve - 1].moves.right.sent() >= 12
   expect tells(played, "Footsteps overhead! The Bluffers ran for it. | {nerve}")
 }
@@ -142,16 +143,16 @@ test "what the cards say about the night is true" (fixture: Fixture) {
 // Every line that a card could truthfully show once this many turns have been seen. A new wording
 // has to be added here, under whatever makes it true.
 fn true_lines(played: Match, shown: Int) -> List<Text> {
-  names = Side.all.map(side => played.players.of(side).strategy)
+  names = Side.all.map(side => played.players.of(side))
   if shown == 0 {
     return [
       "After You,",
       "After Seventeen Years",
       "A standoff in one reel",
-      "The {names[0].title}",
-      "and the {names[1].title}",
-      "The {names[0].title}, in bowlers, {names[0].motto}.",
-      "The {names[1].title}, in top hats, {names[1].motto}.",
+      "The {names[0].title()}",
+      "and the {names[1].title()}",
+      "The {names[0].title()}, in bowlers, {names[0].motto()}.",
+      "The {names[1].title()}, in top hats, {names[1].motto()}.",
       "Each of them thought, “After you.”",
     ]
   }
@@ -173,7 +174,7 @@ fn true_lines(played: Match, shown: Int) -> List<Text> {
 }
 
 fn true_of_next_move(played: Match, turn: Int, side: Side) -> List<Text> {
-  name = played.players.of(side).strategy.title
+  name = played.players.of(side).title()
   own = played.rounds[turn - 1].after.broods.of(side)
   match played.rounds[turn].moves.of(side) {
     :wait => []
@@ -186,7 +187,7 @@ fn true_of_next_move(played: Match, turn: Int, side: Side) -> List<Text> {
 // A card about a rush says why it happened. That's only true if it's something that this brood acts
 // on, so it isn't enough that there were footsteps, or that one of them had made it.
 fn true_reasons_to_run(played: Match, turn: Int, side: Side) -> List<Text> {
-  player = played.players.of(side)
+  :built_in(player) = played.players.of(side) else panic("nobody was entered")
   name = player.strategy.title
   previous = played.rounds[turn - 1]
   heard = previous.moves.of(side.other()).footsteps()
@@ -217,7 +218,7 @@ fn true_reasons_to_run(played: Match, turn: Int, side: Side) -> List<Text> {
 
 // The closing cards, in order.
 fn true_at_dawn(played: Match) -> List<Text> {
-  (left, right) = (played.players.left.strategy.title, played.players.right.strategy.title)
+  (left, right) = (played.players.left.title(), played.players.right.title())
   end = played.at_dawn
   var lines = List<Text>()
   for (name, buried) in [(left, end.broods.left.buried), (right, end.broods.right.buried)] {

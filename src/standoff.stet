@@ -2,9 +2,10 @@
 import random
 import ./brood { Count }
 import ./field { Appetite, Fate, Field }
+import ./player { Player }
 import ./rules
 import ./sides { Pair, Side }
-import ./strategy { Move, Player, View, turns_per_night }
+import ./strategy { Move, View, turns_per_night }
 
 // One cicada reaches the foot of the tree.
 pub data Arrival { side: Side, fate: Fate }
@@ -136,7 +137,7 @@ pub fn Match.winner(self) -> Side? {
   Side.all.first_where(side => @at_dawn.points.of(side) > @at_dawn.points.of(side.other()))
 }
 
-pub fn Match.title(self, side: Side) -> Str { @players.of(side).strategy.title }
+pub fn Match.title(self, side: Side) -> Str { @players.of(side).title() }
 
 // Whether both broods waited.
 pub fn Round.is_still(self) -> Bool { @moves.left is :wait and @moves.right is :wait }

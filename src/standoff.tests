@@ -1,6 +1,8 @@
-import ./strategy { Strategy }
+import ./strategy { BuiltIn, Strategy }
 
-fn player(strategy: Strategy) -> Player { Player { strategy, cue: 3, nerve: 9, party: 4 } }
+fn player(strategy: Strategy) -> Player {
+  :built_in(BuiltIn { strategy, cue: 3, nerve: 9, party: 4 })
+}
 
 fn play_seeded(players: Pair<Player>, appetite: Appetite, seed: Int = 0) -> Match {
   var rng = random.new(seed)

@@ -1,5 +1,5 @@
-// How a brood decides what to do. A `View` is all that it has to go on, so keep the birds' appetite
-// and the other brood's counts out of this module.
+// How a built-in brood decides what to do. A `View` is all that it has to go on, so keep the birds'
+// appetite and the other brood's counts out of this module.
 import random
 import ./brood { Brood, Count, brood_size }
 
@@ -42,8 +42,8 @@ pub table Strategy | title: Str   | motto: Str {
   gentlefolk       | "Gentlefolk" | "wait until the others have all gone"
 }
 
-// A brood's habits for one night, which are the same in each of its matches.
-pub data Player {
+// A built-in brood's habits for one night, which are the same in each of its matches.
+pub data BuiltIn {
   strategy: Strategy,
   cue: Cue,      // when it starts on its plan
   nerve: Nerve,  // when it gives up waiting for the other side
@@ -54,8 +54,8 @@ type Cue = Int where opening_turns <= it <= 7
 type Nerve = Int where 8 <= it <= 10
 type Party = Int where 3 <= it <= 6
 
-pub fn Player.draw(strategy: Strategy, edit rng: random.Rng) -> Player {
-  Player {
+pub fn BuiltIn.draw(strategy: Strategy, edit rng: random.Rng) -> BuiltIn {
+  BuiltIn {
     strategy,
     cue: rng.between(opening_turns, 7),
     nerve: rng.between(8, 10),
@@ -66,7 +66,7 @@ pub fn Player.draw(strategy: Strategy, edit rng: random.Rng) -> Player {
 fn View.has_heard_rush(self) -> Bool { @heard.last() is some(count) and count >= rush_footsteps }
 
 // Whether the footsteps that it has heard are enough to send the whole brood out.
-pub fn Player.is_startled(self, view: View) -> Bool {
+pub fn BuiltIn.is_startled(self, view: View) -> Bool {
   match @strategy {
     :echoes | :bluffers => view.has_heard_rush()
     :gentlefolk => view.heard.sum(count => Int(count)) >= brood_size
@@ -74,7 +74,7 @@ pub fn Player.is_startled(self, view: View) -> Bool {
   }
 }
 
-pub fn Player.choose(self, view: View) -> Move {
+pub fn BuiltIn.choose(self, view: View) -> Move {
   // A move takes at least one cicada, and only those that are still buried.
   claim result is :wait or 1 <= result.footsteps() <= view.own.buried
   claim if view.heard.size < opening_turns { result is :wait }

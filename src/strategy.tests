@@ -2,7 +2,7 @@ import ./fixtures { brood_after }
 
 // The move of a brood whose cue is turn 3, whose nerve goes in turn 9 and whose party is 4.
 fn move_of(strategy: Strategy, heard: List<Count>, own: Brood = Brood()) -> Move {
-  Player { strategy, cue: 3, nerve: 9, party: 4 }.choose(View { own, heard })
+  BuiltIn { strategy, cue: 3, nerve: 9, party: 4 }.choose(View { own, heard })
 }
 
 fn silence(turns: Size) -> List<Count> { List.filled_by(turns, _ => 0) }
@@ -53,7 +53,7 @@ test "gentlefolk wait for a whole brood's footsteps, even if that means missing 
 }
 
 // Each strategy by itself, as its motto and NOTES.md describe it, once the opening turns are over.
-fn model(player: Player, own: Brood, heard: [Count]) -> Move {
+fn model(player: BuiltIn, own: Brood, heard: [Count]) -> Move {
   turn = heard.size
   everyone = Move.send(own.buried)
   a_few = Move.send(min(player.party, own.buried))
@@ -82,11 +82,11 @@ fn model(player: Player, own: Brood, heard: [Count]) -> Move {
 }
 
 test "every strategy agrees with its model, for all habits and in every turn" {
-  var players = List<Player>()
+  var players = List<BuiltIn>()
   for strategy in Strategy.all {
     for cue in 2..=7 {
       for nerve in 8..=10 {
-        for party in 3..=6 { players.push(Player { strategy, cue, nerve, party }) }
+        for party in 3..=6 { players.push(BuiltIn { strategy, cue, nerve, party }) }
       }
     }
   }

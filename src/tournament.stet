@@ -1,18 +1,23 @@
 // Plays every pairing, ranks the broods and picks the closest match.
 import random
 import ./field { Appetite, Field }
+import ./player { Player }
 import ./rules
 import ./sides { Pair, Side }
 import ./standoff { Match }
-import ./strategy { Player, Strategy }
+import ./strategy { BuiltIn, Strategy }
 
 // Every match has the same birds, so that no brood is luckier with them than another.
-pub data Tournament { appetite: Appetite, matches: List<Match> }
+pub data Tournament { appetite: Appetite, players: List<Player>, matches: List<Match> }
 
 pub fn play(seed: Int) -> Tournament {
+  // Each strategy has one brood, which has the same habits in all of its matches.
+  claim are_built_in(result.players) and result.players.size == 8
+  claim every played in result.matches { is_cast_from(played, result.players) }
+
   // Every two broods meet once, and none meets itself.
-  claim every a: Strategy {
-    every b: Strategy { meetings(result.matches, a, b) == Int(a != b) }
+  claim every a, one in result.players {
+    every b, other in result.players { meetings(result.matches, one, other) == Int(a != b) }
   }
 
   claim result.matches.size == 28
@@ -20,11 +25,6 @@ pub fn play(seed: Int) -> Tournament {
   // Every match is played by the rules, against the same birds.
   claim 16 <= result.appetite <= 24
   claim every played in result.matches { is_fair(played, result.appetite) }
-
-  // A brood has the same habits in all of its matches.
-  claim any players: List<Player> {
-    every played in result.matches { is_cast_from(played, players) }
-  }
 
   claim never panics
 
@@ -35,17 +35,19 @@ pub fn play(seed: Int) -> Tournament {
 
   var players = List<Player>()
   for index, strategy in Strategy.all {
-    invariant players.size == index and every at, player in players { Int(player.strategy) == at }
+    invariant players.size == index and are_built_in(players)
 
-    players.push(Player.draw(strategy, edit rng))
+    players.push(:built_in(BuiltIn.draw(strategy, edit rng)))
   }
 
   var matches = List<Match>()
   for index, left in players {
     // The broods before this one have added 7, 6, 5… matches.
     invariant matches.size * 2 == index * (15 - index)
-    invariant every a: Strategy {
-      every b: Strategy { meetings(matches, a, b) == Int(is_done(a, b, index, 0)) }
+    invariant every a, one in players {
+      every b, other in players {
+        meetings(matches, one, other) == Int(is_done(a, b, index, 0))
+      }
     }
 
     for done, right in players[index + 1..] {
@@ -54,28 +56,35 @@ pub fn play(seed: Int) -> Tournament {
         is_fair(played, appetite) and is_cast_from(played, players)
       }
 
-      invariant every a: Strategy {
-        every b: Strategy { meetings(matches, a, b) == Int(is_done(a, b, index, done)) }
+      invariant every a, one in players {
+        every b, other in players {
+          meetings(matches, one, other) == Int(is_done(a, b, index, done))
+        }
       }
 
-      matches.push(standoff.play(Pair { left, right }, appetite, edit rng))
+      matches.push(standoff.play(Pair { left: copy left, right }, appetite, edit rng))
     }
   }
 
-  Tournament { appetite, matches }
+  Tournament { appetite, players, matches }
 }
 
-spec fn meetings(matches: [Match], a: Strategy, b: Strategy) -> Int {
+// Whether these are built-in broods, in the order of the `Strategy` table.
+spec fn are_built_in(players: [Player]) -> Bool {
+  every at, player in players { player is :built_in(brood) and Int(brood.strategy) == at }
+}
+
+spec fn meetings(matches: [Match], a: Player, b: Player) -> Int {
   matches.count(it => {
-    pair = (it.players.left.strategy, it.players.right.strategy)
+    pair = (it.players.left, it.players.right)
     pair == (a, b) or pair == (b, a)
   })
 }
 
 // Whether two broods have met, once the brood at `index` has played `done` of those after it.
-spec fn is_done(a: Strategy, b: Strategy, index: Int, done: Int) -> Bool {
-  first = min(Int(a), Int(b))
-  a != b and (first < index or (first == index and max(Int(a), Int(b)) <= index + done))
+spec fn is_done(a: Int, b: Int, index: Int, done: Int) -> Bool {
+  first = min(a, b)
+  a != b and (first < index or (first == index and max(a, b) <= index + done))
 }
 
 spec fn is_fair(played: Match, appetite: Appetite) -> Bool {
@@ -85,9 +94,7 @@ spec fn is_fair(played: Match, appetite: Appetite) -> Bool {
 }
 
 spec fn is_cast_from(played: Match, players: [Player]) -> Bool {
-  every side: Side {
-    players.get(Int(played.players.of(side).strategy)) == played.players.of(side)
-  }
+  players.has(played.players.left) and players.has(played.players.right)
 }
 
 // Of equally close matches, the one with fewer still turns makes the better film.
@@ -120,9 +127,10 @@ spec fn is_better_film(a: Match, b: Match) -> Bool {
   if gap(a) != gap(b) { gap(a) < gap(b) } else { still_turns(a) < still_turns(b) }
 }
 
-// One brood's totals over all of its matches.
+// One brood's totals over all of its matches. `entry` is its place in the list of players.
 pub data Standing {
-  strategy: Strategy,
+  player: Player,
+  entry: Int,
   points: Int = 0,
   won: Int = 0,
   drawn: Int = 0,
@@ -146,10 +154,10 @@ fn Standing.add(edit self, played: Match, side: Side) {
 }
 
 // Adds up some amount at dawn over a brood's matches, whichever side it was on.
-spec fn total(matches: [Match], brood: Strategy, amount: fn(Field, Side) -> Int) -> Int {
+spec fn total(matches: [Match], brood: Player, amount: fn(Field, Side) -> Int) -> Int {
   matches.sum(it => {
-    on_left = if it.players.left.strategy == brood { amount(it.at_dawn, :left) } else { 0 }
-    on_right = if it.players.right.strategy == brood { amount(it.at_dawn, :right) } else { 0 }
+    on_left = if it.players.left == brood { amount(it.at_dawn, :left) } else { 0 }
+    on_right = if it.players.right == brood { amount(it.at_dawn, :right) } else { 0 }
     on_left + on_right
   })
 }
@@ -157,7 +165,7 @@ spec fn total(matches: [Match], brood: Strategy, amount: fn(Field, Side) -> Int)
 spec fn lead(end: Field, side: Side) -> Int { end.points.of(side) - end.points.of(side.other()) }
 
 spec fn adds_up(row: Standing, matches: [Match]) -> Bool {
-  brood = row.strategy
+  brood = row.player
   row.points == total(matches, brood, (end, side) => end.points.of(side))
     and row.won == total(matches, brood, (end, side) => Int(lead(end, side) > 0))
     and row.drawn == total(matches, brood, (end, side) => Int(lead(end, side) == 0))
@@ -170,26 +178,36 @@ spec fn adds_up(row: Standing, matches: [Match]) -> Bool {
 spec fn ranks_above(a: Standing, b: Standing) -> Bool {
   if a.points != b.points { return a.points > b.points }
   if a.won != b.won { return a.won > b.won }
-  Int(a.strategy) < Int(b.strategy)
+  a.entry < b.entry
 }
 
-// Ranked by points, then by matches won, and then in the order of the `Strategy` table.
-pub fn standings(matches: [Match]) -> List<Standing> {
-  claim every strategy: Strategy { result.count(row => row.strategy == strategy) == 1 }
-  claim every row in result { adds_up(row, matches) }
+fn standing_of(player: Player, entry: Int, matches: [Match]) -> Standing {
+  claim result.player == player and result.entry == entry and adds_up(result, matches)
+
+  var row = Standing { player, entry }
+  for index, played in matches {
+    invariant row.player == player and row.entry == entry and adds_up(row, matches[..index])
+
+    for side in Side.all {
+      if played.players.of(side) == player { row.add(played, side) }
+    }
+  }
+
+  row
+}
+
+// Ranked by points, then by matches won, and then in the order of `players`.
+pub fn standings(players: [Player], matches: [Match]) -> List<Standing> {
+  claim result.size == players.size
+  claim every entry in 0..players.size { result.count(row => row.entry == entry) == 1 }
+  claim every row in result {
+    players.get(row.entry) == row.player and adds_up(row, matches)
+  }
+
   claim every later in 0..result.size {
     every earlier in 0..later { ranks_above(result[earlier], result[later]) }
   }
 
-  var rows = Strategy.all.map(strategy => Standing { strategy })
-  for index, played in matches {
-    invariant rows.size == Strategy.all.size
-    invariant every at, row in rows { Int(row.strategy) == at and adds_up(row, matches[..index]) }
-
-    for side in Side.all {
-      rows[Int(played.players.of(side).strategy)].add(played, side)
-    }
-  }
-
+  rows = List.filled_by(players.size, entry => standing_of(players[entry], entry, matches))
   rows.sorted_by(row => (-row.points, -row.won))
 }

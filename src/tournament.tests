@@ -1,4 +1,4 @@
-import ./fixtures { match_of }
+import ./fixtures { built_in, match_of }
 
 test "every pairing is played once, against the same birds" (seed: Int) {
   matches = play(seed).matches
@@ -7,8 +7,8 @@ test "every pairing is played once, against the same birds" (seed: Int) {
   for a in Strategy.all {
     for b in Strategy.all {
       meetings = matches.count(it => {
-        pair = (it.players.left.strategy, it.players.right.strategy)
-        pair == (a, b) or pair == (b, a)
+        pair = (it.title(:left), it.title(:right))
+        pair == (a.title, b.title) or pair == (b.title, a.title)
       })
 
       expect meetings == if a == b { 0 } else { 1 }
@@ -17,20 +17,21 @@ test "every pairing is played once, against the same birds" (seed: Int) {
 }
 
 test "the standings add up the matches, best first" (seed: Int) {
-  matches = play(seed).matches
-  rows = standings(matches)
-  expect Set.of(rows.map(row => row.strategy)).size == 8 and rows.size == 8
-  expect rows.map(row => (row.points, row.won, -Int(row.strategy))).reversed().is_sorted()
+  Tournament { players, matches, .. } = play(seed)
+  rows = standings(players, matches)
+  expect players.map(it => it.title()) == Strategy.all.map(it => it.title)
+  expect rows.sorted_by(row => row.entry).map(row => row.player) == players
+  expect rows.map(row => (row.points, row.won, -row.entry)).reversed().is_sorted()
 
   for row in rows {
     var scores = List<(Int, Int)>(), safe = 0, eaten = 0
     for played in matches {
       end = played.at_dawn
-      if played.players.left.strategy == row.strategy {
+      if played.players.left == row.player {
         scores.push((end.points.left, end.points.right))
         safe += end.broods.left.safe
         eaten += end.broods.left.eaten
-      } else if played.players.right.strategy == row.strategy {
+      } else if played.players.right == row.player {
         scores.push((end.points.right, end.points.left))
         safe += end.broods.right.safe
         eaten += end.broods.right.eaten
@@ -38,7 +39,8 @@ test "the standings add up the matches, best first" (seed: Int) {
     }
 
     expect row == Standing {
-      strategy: row.strategy,
+      player: row.player,
+      entry: row.entry,
       points: scores.sum(it => it.0),
       won: scores.count(it => it.0 > it.1),
       drawn: scores.count(it => it.0 == it.1),
@@ -59,7 +61,9 @@ test "of equally close matches, the busier is chosen, and then the first" {
   expect closest([Match { ..one, rounds: [busy] }, Match { ..one, rounds: [] }]).rounds == [busy]
 }
 
-fn ranking(matches: [Match]) -> List<Strategy> { standings(matches).map(row => row.strategy) }
+fn ranking(matches: [Match]) -> List<Strategy> {
+  standings(Strategy.all.map(it => built_in(it)), matches).map(row => Strategy.all[row.entry])
+}
 
 test "broods that are level on points and wins keep the order of the table" {
   expect ranking([]) == Strategy.all
@@ -67,8 +71,8 @@ test "broods that are level on points and wins keep the order of the table" {
   // The same match, won once by the Skeptics and once by the Echoes, who come first in the table.
   one = match_of(:skeptics, :hotheads)
   var two = copy one
-  two.players.left.strategy = :echoes
-  two.players.right.strategy = :scouts
+  two.players.left = built_in(:echoes)
+  two.players.right = built_in(:scouts)
   expect ranking([one, two])
     == [:echoes, :skeptics, :scouts, :hotheads, :bluffers, :stragglers, :commuters, :gentlefolk]
 }
@@ -81,7 +85,8 @@ test "a brood's habits give nothing away, since each one comes with every appeti
 
     // The first brood's seven matches have everyone in them.
     for played in results.matches[..7] {
-      for it in [played.players.left, played.players.right] {
+      for player in [played.players.left, played.players.right] {
+        :built_in(it) = player else panic("nobody was entered")
         for habit in ["cue {it.cue}", "nerve {it.nerve}", "party {it.party}"] {
           seen.add((results.appetite, it.strategy, habit))
         }

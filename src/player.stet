@@ -1,0 +1,31 @@
+// Any brood that can play a match, whether it's built in or a user entered it.
+import ./entrant { Entrant }
+import ./strategy { BuiltIn, Move, View }
+
+pub type Player = built_in(BuiltIn) | entered(Entrant)
+
+pub fn Player.title(self) -> Str {
+  match self {
+    :built_in(brood) => brood.strategy.title
+    :entered(brood) => brood.name
+  }
+}
+
+pub fn Player.motto(self) -> Str {
+  match self {
+    :built_in(brood) => brood.strategy.motto
+    :entered(brood) => brood.motto
+  }
+}
+
+pub fn Player.choose(self, view: View) -> Move {
+  claim match self {
+    :built_in(brood) => result == brood.choose(view)
+    :entered(brood) => result == brood.choose(view)
+  }
+
+  match self {
+    :built_in(brood) => brood.choose(view)
+    :entered(brood) => brood.choose(view)
+  }
+}
