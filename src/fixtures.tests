@@ -1,6 +1,8 @@
 // Broods and matches for the tests to share.
 import random
 import ./brood { Brood, Count }
+import ./brood_file
+import ./entrant { Entrant }
 import ./field { Appetite }
 import ./player { Player }
 import ./sides { Pair }
@@ -38,4 +40,10 @@ pub fn brood_after(eaten: Count, safe: Count) -> Brood {
   for _ in 0..eaten { own.lose_one() }
   for _ in 0..safe { own.perch_one() }
   own
+}
+
+// The rules are as in a file, with semicolons for line ends.
+pub fn enter(name: Str, rules: Str = "") -> Entrant {
+  file = "brood {name}: trust us\n{rules.replace(";", "\n")}"
+  brood_file.parse(file)[0] catch refusal { panic("{refusal}") }
 }

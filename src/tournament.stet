@@ -1,5 +1,6 @@
 // Plays every pairing, ranks the broods and picks the closest match.
 import random
+import ./entrant { Entrant }
 import ./field { Appetite, Field }
 import ./player { Player }
 import ./rules
@@ -10,7 +11,39 @@ import ./strategy { BuiltIn, Strategy }
 // Every match has the same birds, so that no brood is luckier with them than another.
 pub data Tournament { appetite: Appetite, players: List<Player>, matches: List<Match> }
 
-pub fn play(seed: Int) -> Tournament {
+// The built-in broods play each other first. Then each entered brood plays them, and those that
+// were entered after it.
+pub fn play(seed: Int, entrants: [Entrant] = []) -> Tournament {
+  night = play_built_in(seed)
+  appetite = night.appetite
+  built_in_count = night.players.size
+  players = night.players + entrants.map(entrant => Player.entered(entrant))
+
+  var matches = night.matches
+  for index, left in players[built_in_count..] {
+    for at, right in players {
+      if at < built_in_count or at > built_in_count + index {
+        matches.push(challenge(Pair { left: copy left, right }, appetite, seed))
+      }
+    }
+  }
+
+  Tournament { appetite, players, matches }
+}
+
+// A match with an entered brood has a generator of its own, chosen by the two names. If it shared
+// one, its luck would depend on how many cicadas had come out in other broods' matches.
+fn challenge(players: Pair<Player>, appetite: Appetite, seed: Int) -> Match {
+  var stream = 0
+  for byte in concat([players.left.title(), " ", players.right.title()]) {
+    stream = stream *% 131 +% Int(byte)
+  }
+
+  var rng = random.stream(seed, stream)
+  standoff.play(players, appetite, edit rng)
+}
+
+fn play_built_in(seed: Int) -> Tournament {
   // Each strategy has one brood, which has the same habits in all of its matches.
   claim are_built_in(result.players) and result.players.size == 8
   claim every played in result.matches { is_cast_from(played, result.players) }
@@ -95,6 +128,17 @@ spec fn is_fair(played: Match, appetite: Appetite) -> Bool {
 
 spec fn is_cast_from(played: Match, players: [Player]) -> Bool {
   players.has(played.players.left) and players.has(played.players.right)
+}
+
+// The matches that have an entered brood, which is always on the left.
+pub fn Tournament.challenges(self) -> List<Match> {
+  @matches.filter(it => it.players.left is :entered(_))
+}
+
+// The closest match with an entered brood, or of all if nobody was entered.
+pub fn Tournament.feature(self) -> Match {
+  challenges = @challenges()
+  if challenges.is_empty() { closest(@matches) } else { closest(challenges) }
 }
 
 // Of equally close matches, the one with fewer still turns makes the better film.

@@ -1,4 +1,5 @@
-import ./fixtures { built_in, match_of }
+import ./entrant { Rules }
+import ./fixtures { built_in, enter, match_of }
 
 test "every pairing is played once, against the same birds" (seed: Int) {
   matches = play(seed).matches
@@ -16,10 +17,23 @@ test "every pairing is played once, against the same birds" (seed: Int) {
   }
 }
 
-test "the standings add up the matches, best first" (seed: Int) {
-  Tournament { players, matches, .. } = play(seed)
+type RuleSets = List<Rules> where it.size <= 8
+
+// They're named A, AA, AAA and so on.
+fn entered(sets: RuleSets) -> List<Entrant> {
+  List.filled_by(sets.size, at => Entrant {
+    name: "A".repeat(at + 1),
+    motto: "go",
+    rules: sets[at],
+  })
+}
+
+test "the standings add up the matches, best first" (seed: Int, sets: RuleSets) {
+  entrants = entered(sets)
+  Tournament { players, matches, .. } = play(seed, entrants)
   rows = standings(players, matches)
-  expect players.map(it => it.title()) == Strategy.all.map(it => it.title)
+  expect players.map(it => "{it.title()}")
+    == Strategy.all.map(it => "{it.title}") + entrants.map(it => it.name)
   expect rows.sorted_by(row => row.entry).map(row => row.player) == players
   expect rows.map(row => (row.points, row.won, -row.entry)).reversed().is_sorted()
 
@@ -47,7 +61,7 @@ test "the standings add up the matches, best first" (seed: Int) {
       lost: scores.count(it => it.0 < it.1),
       safe,
       eaten,
-      buried: 7 * 40 - safe - eaten,
+      buried: (7 + sets.size) * 40 - safe - eaten,
     }
   }
 }
@@ -95,4 +109,47 @@ test "a brood's habits give nothing away, since each one comes with every appeti
   }
 
   expect seen.size == 9 * 8 * (6 + 3 + 4)
+}
+
+test "entered broods play the built-in ones, and then those entered after them" {
+  night = play(17, [enter("Owls"), enter("Larks"), enter("Bats")])
+  regulars = "Scouts Echoes Bluffers Stragglers Hotheads Commuters Skeptics Gentlefolk"
+  challenges = night.challenges()
+  expect night.matches == play(17).matches + challenges
+  expect challenges.map(it => it.title(:left))
+    == ["Owls"].repeat(10) + ["Larks"].repeat(9) + ["Bats"].repeat(8)
+  expect challenges.map(it => it.title(:right)).join(" ")
+    == "{regulars} Larks Bats {regulars} Bats {regulars}"
+}
+
+test "a match is the same whichever other broods are entered, and whatever their rules" (
+  seed: Int,
+  sets: RuleSets,
+) {
+  // These two come out together with others in most turns, so their luck matters.
+  owls = enter("Owls", "send 4")
+  larks = enter("Larks", "send all if turn = 12; send 3")
+  others = entered(sets)
+  half = others.size / 2
+  crowded = play(seed, others[..half] + [owls] + others[half..] + [larks])
+  for entrants in [others, [owls], [larks], [owls, larks]] {
+    expect play(seed, entrants).matches.all(it => crowded.matches.has(it))
+  }
+}
+
+test "being entered first is no help when two broods rush at once" {
+  twins = [enter("Owls", "send all"), enter("Larks", "send all")]
+  var wins = Pair { left: 0, right: 0 }
+  for seed in 0..400 {
+    if play(seed, twins).challenges()[8].winner() is some(side) { wins.of(side) += 1 }
+  }
+
+  expect wins.left > 165 and wins.right > 165
+}
+
+test "the match to film has an entered brood, even if another is closer" {
+  night = play(17, [enter("Owls", "send 30 if turn = 3")])
+  expect night.feature() == closest(night.matches[28..])
+  expect night.feature().margin() > closest(night.matches).margin()
+  expect play(17).feature() == closest(play(17).matches)
 }
