@@ -2,7 +2,7 @@
 // a `View` to go on.
 import unicode
 import ./brood { brood_size }
-import ./strategy { Move, View, opening_turns }
+import ./strategy { Move, Reason, View, opening_turns, turns_per_night }
 
 pub data Entrant { name: Name, motto: Motto, rules: Rules = [] }
 
@@ -74,6 +74,23 @@ pub fn Entrant.choose(self, view: View) -> Move {
     :feint(amount) => :feint(min(amount, buried))
     :send(amount) => :send(min(amount, buried))
   }
+}
+
+// Whether the rule would fail if this word had another value.
+fn Rule.rules_out(self, word: Word, value: Int) -> Bool {
+  @tests.any(it => it.word == word and not it.accepts(value))
+}
+
+// A reason for its move that the rule it follows bears out, in that the rule wouldn't hold without
+// it. It isn't enough that the rule has the word in it, as in `heard < 5` or `safe = 0`.
+pub fn Entrant.reason(self, view: View) -> Reason? {
+  rule = try @rule_for(view)
+  turn = Word.turn.value(view)
+  earlier_footsteps = Word.total.value(view) - Word.heard.value(view)
+  if turn == turns_per_night and rule.rules_out(:turn, turn - 1) { return :last_turn }
+  if rule.rules_out(:safe, 0) { return :survivor }
+  if rule.rules_out(:heard, 0) or rule.rules_out(:total, earlier_footsteps) { return :footsteps }
+  none
 }
 
 // The claims read a rule for themselves, so that a slip in the code can't change what it says.

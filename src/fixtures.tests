@@ -2,22 +2,50 @@
 import random
 import ./brood { Brood, Count }
 import ./brood_file
-import ./entrant { Entrant }
+import ./entrant { Action, Comparison, Entrant, Name, Rule, Test, Word }
 import ./field { Appetite }
 import ./player { Player }
 import ./sides { Pair }
 import ./standoff { Match }
 import ./strategy { BuiltIn, Strategy }
 
-pub data Fixture { players: Pair<BuiltIn>, appetite: Appetite, seed: Int }
+// An entered brood is given by a seed for `lively`.
+pub type Casting = built_in(BuiltIn) | entered(Int)
+
+pub data Fixture { players: Pair<Casting>, appetite: Appetite, seed: Int }
+
+fn Casting.player(self, name: Name) -> Player {
+  match self {
+    :built_in(brood) => :built_in(brood)
+    :entered(seed) => :entered(lively(name, seed))
+  }
+}
 
 pub fn Fixture.play(self) -> Match {
   var rng = random.new(@seed)
-  standoff.play(
-    Pair { left: Player.built_in(@players.left), right: Player.built_in(@players.right) },
-    @appetite,
-    edit rng,
-  )
+  players = Pair { left: @players.left.player("Lurkers"), right: @players.right.player("Larks") }
+  standoff.play(players, @appetite, edit rng)
+}
+
+// A brood whose random rules often hold, as those of a generated `Entrant` seldom do.
+pub fn lively(name: Name, seed: Int) -> Entrant {
+  var rng = random.new(seed), rules = List<Rule>()
+  for _ in 0..rng.between(1, 6) {
+    var tests = List<Test>()
+    for _ in 0..rng.between(1, 2) {
+      word = Word.all[rng.below(6)]
+      number = if word is :turn { rng.between(3, 12) } else { [0, 0, 1, 11, 39, 40][rng.below(6)] }
+      tests.push(Test { word, comparison: Comparison.all[rng.below(3)], number })
+    }
+
+    amount = [1, 39, 40, rng.between(1, 40)][rng.below(4)]
+    actions: [Action; 4] = [:wait, :feint(amount), :send(amount), :send(40)]
+    rules.push(Rule { action: actions[rng.below(4)], tests })
+  }
+
+  // Half of them send scouts when no other rule holds, and so have losses and survivors to go on.
+  if rng.chance(0.5) { rules.push(Rule { action: :send(rng.between(1, 6)) }) }
+  Entrant { name, motto: "trust us", rules }
 }
 
 // It has its cue in turn 3, loses its nerve in turn 9 and sends 4 scouts at a time.

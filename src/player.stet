@@ -1,6 +1,6 @@
 // Any brood that can play a match, whether it's built in or a user entered it.
 import ./entrant { Entrant }
-import ./strategy { BuiltIn, Move, View }
+import ./strategy { BuiltIn, Move, Reason, View }
 
 pub type Player = built_in(BuiltIn) | entered(Entrant)
 
@@ -27,5 +27,13 @@ pub fn Player.choose(self, view: View) -> Move {
   match self {
     :built_in(brood) => brood.choose(view)
     :entered(brood) => brood.choose(view)
+  }
+}
+
+// Why it rushed, given that it did. An entered brood may have no reason that a card can tell.
+pub fn Player.reason(self, view: View) -> Reason? {
+  match self {
+    :built_in(brood) => brood.reason(view)
+    :entered(brood) => brood.reason(view)
   }
 }

@@ -1,5 +1,6 @@
 // Decides which shots and title cards tell a match, and in what order.
 import ./brood { brood_size }
+import ./player { Player }
 import ./report
 import ./sides { Side }
 import ./standoff { Match }
@@ -56,10 +57,17 @@ pub fn write(played: Match) -> List<Shot> {
 fn cast_card(played: Match) -> Shot {
   :card(Card {
     sentences: ["The {played.title(:left)}", "and the {played.title(:right)}"],
-    small_print: Side.all.map(side => {
-      "The {played.title(side)}, in {hats(side)}, {played.players.of(side).motto()}."
-    }),
+    small_print: Side.all.flat_map(side => introduce(played.players.of(side), side)),
   })
+}
+
+// An entered motto may be a lie, so it's only quoted. It may be long, so it gets a line to itself.
+fn introduce(player: Player, side: Side) -> List<Text> {
+  who = "The {player.title()}, in {hats(side)},"
+  match player {
+    :built_in(_) => ["{who} {player.motto()}."]
+    :entered(_) => ["{who} say:", "“{player.motto()}”"]
+  }
 }
 
 fn card_before(played: Match, turn: Turn) -> Card? {
@@ -83,7 +91,8 @@ fn announce(played: Match, turn: Turn, side: Side) -> Text? {
     :send(count)
       if round.after.broods.of(side).buried == 0 and earlier.all(it => it.sent() * 2 <= count) =>
         announce_rush(played, turn, side)
-    :send(count) if earlier.all(it => it.sent() == 0) => "The {name} found {count} volunteers."
+    :send(count) if earlier.all(it => it.sent() == 0) =>
+      "The {name} found {count.with_noun("volunteer", "volunteers")}."
     else => none
   }
 }
@@ -95,21 +104,19 @@ fn announce_rush(played: Match, turn: Turn, side: Side) -> Text {
     heard: played.rounds[..turn].map(it => it.moves.of(side.other()).footsteps()),
   }
 
-  if turn == turns_per_night - 1 {
-    "At the last minute, the {name} ran for it."
-  } else if view.own.safe > 0 {
-    "One of their own had made it. The {name} ran."
-  } else if played.players.of(side) is :built_in(brood) and brood.is_startled(view) {
-    "Footsteps overhead! The {name} ran for it."
-  } else {
-    "The {name} could bear it no longer."
+  match played.players.of(side).reason(view) {
+    some(:last_turn) => "At the last minute, the {name} ran for it."
+    some(:survivor) => "One of their own had made it. The {name} ran."
+    some(:footsteps) => "Footsteps overhead! The {name} ran for it."
+    some(:nerve) => "The {name} could bear it no longer."
+    none => "The {name} ran for it."
   }
 }
 
 fn shots_after(played: Match, turn: Turn) -> List<Shot> {
   claim turns_in(result).is_empty()
 
-  // The strategies all wait through the opening turns, which makes these two cards true.
+  // All broods wait through the opening turns, which makes these two cards true.
   if turn == 0 { return [card("Nobody moved.")] }
   if turn == opening_turns - 1 { return [:eye, card("Still nobody moved.")] }
 
@@ -127,9 +134,11 @@ fn closing_cards(played: Match) -> List<Shot> {
   var shots = List<Shot>()
   for side in Side.all {
     buried = played.at_dawn.broods.of(side).buried
-    if buried > 0 {
-      shots.push(card("Dawn found {buried} {played.title(side)} still being polite."))
-    }
+    if buried == 0 { continue }
+
+    // A brood's name has no singular.
+    how_many = if buried == 1 { "1 of the" } else { "{buried}" }
+    shots.push(card("Dawn found {how_many} {played.title(side)} still being polite."))
   }
 
   verdict = match played.winner() {

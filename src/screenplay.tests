@@ -1,4 +1,6 @@
-import ./fixtures { Fixture, match_of }
+import ./entrant { Entrant, Rule }
+import ./fixtures { Fixture, built_in, enter, lively, match_between, match_of }
+import ./strategy { Strategy }
 import ./tournament
 
 fn synopsis(played: Match) -> List<Text> {
@@ -76,6 +78,53 @@ test "a brood that hears a rush just as its nerve goes still runs for the footst
   expect tells(played, "Footsteps overhead! The Bluffers ran for it. | {nerve}")
 }
 
+fn against(rival: Strategy, rules: Str, appetite: Int = 20) -> Match {
+  match_between(:entered(enter("Owls", rules)), built_in(rival), appetite)
+}
+
+test "an entered motto is only quoted" {
+  introductions = "The Owls, in bowlers, say: / “trust us” / The Echoes, in top hats, rush when"
+  expect tells(against(:echoes, ""), "The Owls / and the Echoes / {introductions}")
+}
+
+// The Scouts send 4 in each turn from the fourth on, and the Hotheads all go in the fourth.
+test "an entered brood's rush gets the reason that its rule bears out" {
+  footsteps = "Footsteps overhead! The Owls ran for it."
+  expect tells(against(:hotheads, "send all if heard > 11"), "{footsteps} | 4")
+  expect tells(against(:scouts, "send all if total = 8"), "{footsteps} | 5")
+
+  survivor = "One of their own had made it. The Owls ran. | 5"
+  expect tells(against(:hotheads, "send all if safe > 0; send 2 if turn = 5"), survivor)
+
+  last_minute = "At the last minute, the Owls ran for it. | 11"
+  expect tells(
+    against(:hotheads, each("send all if turn = 12", "send all if turn > 11")),
+    last_minute,
+  )
+}
+
+test "and none that just happens to be so, or that belongs to another rule" {
+  rules = each(
+    "send all if turn = 5",
+    "send all if turn = 5 and heard < 41 and total < 41",
+    "send all if turn = 5; send all if heard > 0",
+    "send all if turn = 6 and total > 0",
+    "send all if turn > 4 and heard = 0",
+    "send all if turn = 6; send 2 if turn = 5; send all if safe > 0",
+    "send all if buried = 38 and safe < 9; send 2 if turn = 5",
+    "send all if buried = 38; send 2 if turn = 11",
+    "send all if eaten > 0 and safe = 0; send 1",
+  )
+
+  expect synopsis(against(:hotheads, rules)).any(card => card.starts_with("The Owls ran for it."))
+}
+
+test "the cards read properly for a single cicada" {
+  expect tells(against(:stragglers, "send 1"), "The Owls found 1 volunteer. | 2")
+  expect tells(against(:stragglers, "send 39 if turn = 3"), "Dawn found 1 of the Owls still being")
+  expect tells(against(:stragglers, "send 38 if turn = 3"), "Dawn found 2 Owls still being")
+}
+
 test "every turn is shown once and in order, and nobody has moved when the card says so" (
   fixture: Fixture,
 ) {
@@ -104,6 +153,8 @@ fn expect_true_of(sentence: Str, played: Match, turn: Int, side: Side) {
     expect move is :feint(_)
   } else if sentence.contains("volunteers") {
     expect sentence.contains(" {move.sent()} volunteers") and move.sent() > 1
+  } else if sentence.contains("volunteer") {
+    expect sentence.contains(" 1 volunteer.") and move.sent() == 1
   } else {
     expect move == :send(before.after.broods.of(side).buried)
   }
@@ -151,10 +202,10 @@ fn true_lines(played: Match, shown: Int) -> List<Text> {
       "A standoff in one reel",
       "The {names[0].title()}",
       "and the {names[1].title()}",
-      "The {names[0].title()}, in bowlers, {names[0].motto()}.",
-      "The {names[1].title()}, in top hats, {names[1].motto()}.",
       "Each of them thought, “After you.”",
     ]
+      + true_introduction(names[0], "bowlers")
+      + true_introduction(names[1], "top hats")
   }
 
   var lines = List<Text>()
@@ -173,13 +224,23 @@ fn true_lines(played: Match, shown: Int) -> List<Text> {
   lines + Side.all.flat_map(side => true_of_next_move(played, shown, side))
 }
 
+fn true_introduction(player: Player, hats: Str) -> List<Text> {
+  match player {
+    :built_in(it) => ["The {it.strategy.title}, in {hats}, {it.strategy.motto}."]
+    :entered(it) => ["The {it.name}, in {hats}, say:", "“{it.motto}”"]
+  }
+}
+
 fn true_of_next_move(played: Match, turn: Int, side: Side) -> List<Text> {
   name = played.players.of(side).title()
   own = played.rounds[turn - 1].after.broods.of(side)
   match played.rounds[turn].moves.of(side) {
     :wait => []
     :feint(_) => ["The {name} only pretended to leave."]
+    :send(1) => ["The {name} found 1 volunteer."]
     :send(count) if count < own.buried => ["The {name} found {count} volunteers."]
+    :send(_) if played.players.of(side) is :entered(brood) =>
+      true_of_rule(brood, played, turn, side)
     :send(_) => true_reasons_to_run(played, turn, side)
   }
 }
@@ -187,7 +248,7 @@ fn true_of_next_move(played: Match, turn: Int, side: Side) -> List<Text> {
 // A card about a rush says why it happened. That's only true if it's something that this brood acts
 // on, so it isn't enough that there were footsteps, or that one of them had made it.
 fn true_reasons_to_run(played: Match, turn: Int, side: Side) -> List<Text> {
-  :built_in(player) = played.players.of(side) else panic("nobody was entered")
+  :built_in(player) = played.players.of(side) else panic("it isn't built in")
   name = player.strategy.title
   previous = played.rounds[turn - 1]
   heard = previous.moves.of(side.other()).footsteps()
@@ -216,13 +277,40 @@ fn true_reasons_to_run(played: Match, turn: Int, side: Side) -> List<Text> {
   lines
 }
 
+// The same for an entered brood, whose reason has to be one that the rule it followed asks for.
+fn true_of_rule(brood: Entrant, played: Match, turn: Int, side: Side) -> List<Text> {
+  own = played.rounds[turn - 1].after.broods.of(side)
+  heard = played.rounds[..turn].map(it => Int(it.moves.of(side.other()).footsteps()))
+  now = [turn + 1, heard[turn - 1], heard.sum(), own.buried, own.eaten, own.safe]
+  rule = brood.rules.first_where(it => holds(it, now)) else panic("it followed no rule")
+
+  sooner = [turn, now[1], now[2], now[3], now[4], now[5]]
+  in_silence = [now[0], 0, now[2] - now[1], now[3], now[4], now[5]]
+  with_none_safe = [now[0], now[1], now[2], now[3], now[4], 0]
+  name = brood.name
+  var lines: List<Text> = ["The {name} ran for it."]
+  if turn == 11 and not holds(rule, sooner) {
+    lines.push("At the last minute, the {name} ran for it.")
+  }
+
+  if not holds(rule, in_silence) { lines.push("Footsteps overhead! The {name} ran for it.") }
+  if not holds(rule, with_none_safe) { lines.push("One of their own had made it. The {name} ran.") }
+  lines
+}
+
+// The values are in the order of `Word`.
+fn holds(rule: Rule, values: [Int]) -> Bool {
+  rule.tests.all(it => (values[Int(it.word)] - it.number).sign() == Int(it.comparison) - 1)
+}
+
 // The closing cards, in order.
 fn true_at_dawn(played: Match) -> List<Text> {
   (left, right) = (played.players.left.title(), played.players.right.title())
   end = played.at_dawn
   var lines = List<Text>()
   for (name, buried) in [(left, end.broods.left.buried), (right, end.broods.right.buried)] {
-    if buried > 0 { lines.push("Dawn found {buried} {name} still being polite.") }
+    if buried == 1 { lines.push("Dawn found 1 of the {name} still being polite.") }
+    if buried > 1 { lines.push("Dawn found {buried} {name} still being polite.") }
   }
 
   lead = end.points.left - end.points.right
@@ -261,4 +349,26 @@ test "that goes for real tournaments, whose close matches have draws and one-poi
   matches = List.filled_by(40, seed => tournament.play(seed)).flat_map(it => it.matches)
   expect matches.any(it => it.margin() == 0) and matches.any(it => it.margin() == 1)
   for played in matches { expect_only_true_lines(played) }
+}
+
+test "and for entered broods, which move in ways that no built-in brood does" {
+  matches = List
+    .filled_by(300, seed => {
+      tournament.play(seed, [lively("Lurkers", seed), lively("Larks", -1 - seed)]).challenges()
+    })
+    .join([])
+
+  for played in matches { expect_only_true_lines(played) }
+
+  // The sample is wide enough to have each of their cards in it.
+  for words in [
+    "minute, the L",
+    "made it. The L",
+    "! The L",
+    "| The Larks ran for",
+    "1 volunteer.",
+    "1 of",
+  ] {
+    expect matches.any(played => tells(played, words))
+  }
 }

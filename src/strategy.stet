@@ -66,12 +66,21 @@ pub fn BuiltIn.draw(strategy: Strategy, edit rng: random.Rng) -> BuiltIn {
 fn View.has_heard_rush(self) -> Bool { @heard.last() is some(count) and count >= rush_footsteps }
 
 // Whether the footsteps that it has heard are enough to send the whole brood out.
-pub fn BuiltIn.is_startled(self, view: View) -> Bool {
+fn BuiltIn.is_startled(self, view: View) -> Bool {
   match @strategy {
     :echoes | :bluffers => view.has_heard_rush()
     :gentlefolk => view.heard.sum(count => Int(count)) >= brood_size
     else => false
   }
+}
+
+// Why a brood rushed.
+pub type Reason = last_turn | survivor | footsteps | nerve
+
+pub fn BuiltIn.reason(self, view: View) -> Reason {
+  if view.heard.size == turns_per_night - 1 { return :last_turn }
+  if view.own.safe > 0 { return :survivor }
+  if @is_startled(view) { :footsteps } else { :nerve }
 }
 
 pub fn BuiltIn.choose(self, view: View) -> Move {
