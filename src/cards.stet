@@ -1,5 +1,6 @@
 // Title cards, which cover the whole picture while they're up.
 import markup
+import ./lettering { Place }
 import ./screenplay { Card }
 import ./track { Track }
 
@@ -7,6 +8,9 @@ const definitions: Html = embed "art/card.html"
 
 // This many letters fit inside the frame, even in a wide fallback font.
 const letters_per_line = 27
+
+// A line with a wide name or motto in it is set smaller, so as to stay within this.
+const line_width = 820
 
 data Showing { card: Card, opacity: Track<F64> }
 
@@ -38,13 +42,19 @@ fn typeset(card: Card) -> Html {
   var y = 338 - (lines.size * 64 + card.small_print.size * 42) / 2, texts = List<Html>()
   for line in lines {
     y += 64
-    texts.push("<text x='480' y='{y}' font-size='48'>{line}</text>")
+    texts.push(lettering.set(line, Place { x: 480, y, width: line_width, size: 48 }))
   }
 
   y += 20
   for line in card.small_print {
     y += 36
-    texts.push("<text x='480' y='{y}' font-size='22' font-style='italic'>{line}</text>")
+    texts.push(lettering.set(line, Place {
+      x: 480,
+      y,
+      width: line_width,
+      size: 22,
+      is_italic: true,
+    }))
   }
 
   "<use href='#card-frame'/><g fill='#f2f2f2'>{texts}</g>"

@@ -1,10 +1,13 @@
 // These tests watch the film as its audience does. They go by the words and drawings in each frame,
 // and by where those are. The tests in film.tests go by the groups' ids, which nobody can see.
+import html
+import ./entrant { Entrant }
 import ./film
-import ./fixtures { Fixture, match_of }
+import ./fixtures { Fixture, enter, match_between, match_of }
 import ./screenplay
 import ./sides { Pair, Side }
 import ./standoff { Match }
+import ./tournament
 import ./viewer { Frame, Mark, Viewer }
 
 const middle = 480.0
@@ -275,4 +278,56 @@ test "every turn is seen through an open iris, and the sun only comes up after t
   while board(viewer.frame(time)).is_empty() { time -= 100 }
   expect board(viewer.frame(time)).contains(" Dawn ")
     and screen.value("sun", time)[1] < ground - 50.0
+}
+
+test "names and mottoes appear as typed, even if they look like markup" {
+  motto = "</text><g> & \"they\" didn't ]]> {"\{"}é} &amp; 蝉"
+  played = match_between(:entered(Entrant { name: "oWLs", motto }), :entered(enter("X")))
+  viewer = Viewer(film.make(played))
+  expect viewer.frame(4000).words.map(it => it.label) == [
+    "The oWLs",
+    "and the X",
+    "The oWLs, in bowlers, say:",
+    "“{motto}”",
+    "The X, in top hats, say:",
+    "“trust us”",
+  ]
+
+  words = board(viewer.frame(ends_of_turns(viewer)[0]))
+  expect words.starts_with("oWLs 40 buried") and words.contains(" 12:00 X 40 buried")
+}
+
+// Each text that has a size of its own, with that size.
+fn sized_words(svg: Str) -> List<(Text, Int)> {
+  var found = List<(Text, Int)>(), size: Int? = none
+  for token in html.tokens(svg) {
+    if token is :text(words) and size is some(points) { found.push((words, points)) }
+    size = if token is :start(tag) and tag.name == "text" {
+      tag.get("font-size")?.to_int()
+    } else {
+      none
+    }
+  }
+
+  found
+}
+
+// A W is about as wide as its size, and the other letters here about half as wide.
+test "the widest names and mottoes fit the scoreboard and the cards" {
+  wide = Entrant { ..enter("W".repeat(12), "send 1 if turn = 3"), motto: "W".repeat(50) }
+  lines = sized_words(film.make(match_between(:entered(wide), :entered(enter("X")))))
+  expect lines.count(((words, _)) => words.contains(wide.name)) > 6
+  for (words, size) in lines {
+    room = if words == wide.name { 130 } else { 850 }
+    expect (words.char_count() + words.count("W")) * size / 2 <= room
+  }
+}
+
+test "no built-in brood's name or card has to be set smaller" {
+  for played in tournament.play(17).matches + [match_of(:gentlefolk, :bluffers)] {
+    for (words, size) in sized_words(film.make(played)) {
+      expect size is 13 | 15 | 18 | 22 | 48
+        or (size == 21 and Side.all.any(it => played.title(it) == words))
+    }
+  }
 }

@@ -2,6 +2,7 @@
 import markup
 import ./brood { brood_size }
 import ./layout
+import ./lettering { Place }
 import ./sides { Pair, Side }
 import ./standoff { Match }
 import ./strategy { turns_per_night }
@@ -90,9 +91,8 @@ pub fn Scoreboard.draw(self, played: Match, length: Int) -> Html {
   var parts: List<Html> = [@clock.draw("clock", layout.trunk_x, 693, length, turn => time_of(turn))]
   for side in Side.all {
     left_edge = if side is :left { 22 } else { 540 }
-    parts.push(
-      "<text x='{left_edge + 62}' y='693' font-size='21' font-style='italic'>{played.title(side)}</text>"
-    )
+    nameplate = Place { x: left_edge + 62, y: 693, width: 130, size: 21, is_italic: true }
+    parts.push(lettering.set(played.title(side), nameplate))
     for column in Column.all {
       x = left_edge + 150 + Int(column) * 56
       dial = @dials.of(side)[Int(column)]
