@@ -1,23 +1,28 @@
-// after-you [--seed N] [--out FILE]
+// after-you [--seed N] [--broods FILE] [--out FILE]
 import cli
 import io
+import ./brood_file
+import ./entrant { Entrant }
 import ./film
 import ./report
 import ./tournament
 
 // Plays every pairing of cicada broods, prints the standings and saves the closest match as a film.
 data Options {
-  seed: Int = 17,  // decides the birds' appetite, the broods' habits and their luck
-  out: cli.File?,  // where to save the animated SVG (standoff.svg by default)
+  seed: Int = 17,     // decides the birds' appetite, the broods' habits and their luck
+  broods: cli.File?,  // a file of one to eight broods to enter beside the built-in ones
+  out: cli.File?,     // where to save the animated SVG (standoff.svg by default)
 }
 
-Options is cli.Cli { seed as "-s --seed N", out as "-o --out FILE" }
+Options is cli.Cli {
+  seed as "-s --seed N", broods as "-b --broods FILE", out as "-o --out FILE"
+}
 
 fn main() -> u8 {
   // There's one tournament. The film is of its closest match, and the report is of both.
   claim tournament.play.calls.size <= 1
   claim before film.make(filmed) {
-    last tournament.play returned night and filmed == tournament.closest(night.matches)
+    last tournament.play returned night and filmed == night.feature()
   }
 
   claim before report.describe(described, named) {
@@ -25,11 +30,15 @@ fn main() -> u8 {
   }
 
   options = cli.read<Options>("after-you") catch e { return cli.report(e) }
-  results = tournament.play(options.seed)
-  closest = tournament.closest(results.matches)
+  path: Path = options.out?.path() else "standoff.svg"
+  entrants = read_entrants(options.broods, path) catch e {
+    return io.report(2, "after-you: the broods weren't entered: {e}")
+  }
+
+  results = tournament.play(options.seed, entrants)
+  closest = results.feature()
 
   // This has to be asked before the save, which replaces the file.
-  path: Path = options.out?.path() else "standoff.svg"
   does_film_take_stdout = takes_stdout(path)
 
   // The film is saved first, so that a reader who stops early, as `head` does, can't lose it.
@@ -48,6 +57,20 @@ fn main() -> u8 {
   }
 
   0
+}
+
+type FilmInTheWay {}
+
+FilmInTheWay is Shown {
+  fn text(self) -> LogLine { "their file is also where the film would go (see --out)" }
+}
+
+fn read_entrants(file: cli.File?, film_path: Path) -> List<Entrant> {
+  path = file?.path() else return []
+
+  // If either path can't be looked at, it's for the read or the save to say why.
+  if (io.is_same_file(path, film_path) catch _ { false }) { fail FilmInTheWay {} }
+  brood_file.parse(io.read(path))
 }
 
 // Whether this is the file or the pipe that standard output goes to, by any name. A terminal or

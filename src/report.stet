@@ -23,12 +23,23 @@ pub fn score_line(played: Match) -> Text {
   "{played.title(:left)} {points.left}, {played.title(:right)} {points.right}"
 }
 
+// Lists the matches that have an entered brood, if there are any, and names the one that's filmed.
+fn ending(challenges: [Match], closest: Match) -> Text {
+  if challenges.is_empty() { return "Closest match: {score_line(closest)}." }
+
+  """
+    {challenges.map(played => score_line(played)).join("\n")}
+
+    Closest match with an entered brood: {score_line(closest)}.
+    """
+}
+
 pub fn describe(results: Tournament, closest: Match) -> Text {
   """
     {results.matches.size} matches. The birds had room for {results.appetite} cicadas in each, but nobody was told.
 
     {standings_table(tournament.standings(results.players, results.matches))}
-    Closest match: {score_line(closest)}.
+    {ending(results.challenges(), closest)}
 
     """
 }
