@@ -43,5 +43,9 @@ pub fn set(words: Str, place: Place) -> Html {
   length: Int? = if is_guess { width * size / 100 } else { none }
   adjust: Literal? = if is_guess { "spacingAndGlyphs" } else { none }
   style: Literal? = if place.is_italic { "italic" } else { none }
-  "<text x='{place.x}' y='{place.y}' font-size='{size}' font-style='{style}' textLength='{length}' lengthAdjust='{adjust}'>{words}</text>"
+  line: Html = "<text x='{place.x}' y='{place.y}' font-size='{size}' font-style='{style}' textLength='{length}' lengthAdjust='{adjust}'>{words}</text>"
+
+  // An emoji would bring its own colors, and each has a character from past the punctuation.
+  may_be_colored = chars.any(char => char > '\u{2027}')
+  if may_be_colored { "<g style='filter:grayscale(1)'>{line}</g>" } else { line }
 }

@@ -12,3 +12,9 @@ test "a line whose width can't be known is held to one that fits" {
   expect set_in(70, "\u{fdfd}".repeat(10))
     .contains(" font-size='10' textLength='70' lengthAdjust='spacingAndGlyphs'>")
 }
+
+test "an emoji is shown in gray" {
+  expect set_in(800, each("go 🐦", "go ❤️", "go ©️"))
+    .starts_with("<g style='filter:grayscale(1)'><text")
+  expect set_in(800, "“après vous…”").starts_with("<text")
+}
