@@ -35,8 +35,12 @@ pub Refusal is Shown {
 }
 
 pub fn parse(file: [u8]) -> List<Entrant> {
+  claim if succeeds { 1 <= result.size <= 8 and have_own_names(result) }
+
   var entrants = List<Entrant>()
   for index, line in (file.strip_prefix("\u{feff}") else file).split('\n').list() {
+    invariant entrants.size <= 8 and have_own_names(entrants)
+
     add_line(edit entrants, line.trim()) catch problem { fail Refusal.bad_line(index + 1, problem) }
   }
 
@@ -44,7 +48,18 @@ pub fn parse(file: [u8]) -> List<Entrant> {
   entrants
 }
 
+// Whether each name differs from every other brood's, ignoring case.
+spec fn have_own_names(entrants: [Entrant]) -> Bool {
+  every at, one in entrants {
+    every strategy: Strategy { not strategy.title.equals_no_case_ascii(one.name) }
+      and every other in entrants[..at] { not other.name.equals_no_case_ascii(one.name) }
+  }
+}
+
 fn add_line(edit entrants: List<Entrant>, bytes: [u8]) {
+  proved require entrants.size <= 8 and have_own_names(entrants)
+  claim entrants.size <= 8 and have_own_names(entrants)
+
   if bytes.is_empty() or bytes.starts_with("#") { return }
 
   line = bytes.utf8() else fail Problem.not_utf8

@@ -84,6 +84,16 @@ fn Rule.rules_out(self, word: Word, value: Int) -> Bool {
 // A reason for its move that the rule it follows bears out, in that the rule wouldn't hold without
 // it. It isn't enough that the rule has the word in it, as in `heard < 5` or `safe = 0`.
 pub fn Entrant.reason(self, view: View) -> Reason? {
+  // There's no card about footsteps in a silence, about survivors when there are none, or about the
+  // last minute before it's come. Nor does a card guess at an entered brood's nerve.
+  claim match result {
+    some(:last_turn) => view.heard.size == 11
+    some(:survivor) => view.own.safe > 0
+    some(:footsteps) => meaning(:heard, view) > 0
+    some(:nerve) => false
+    none => true
+  }
+
   rule = try @rule_for(view)
   turn = Word.turn.value(view)
   earlier_footsteps = Word.total.value(view) - Word.heard.value(view)

@@ -29,6 +29,13 @@ fn main() -> u8 {
     last tournament.play returned night and described == night and film.make(named) returned _
   }
 
+  // The broods that play are those that were read, and if they're refused, nothing is saved.
+  claim before tournament.play(_, entered) {
+    last read_entrants returned found and entered == found
+  }
+
+  claim before io.save_or_print(_, _) { read_entrants returned _ }
+
   options = cli.read<Options>("after-you") catch e { return cli.report(e) }
   path: Path = options.out?.path() else "standoff.svg"
   entrants = read_entrants(options.broods, path) catch e {

@@ -14,6 +14,33 @@ pub data Tournament { appetite: Appetite, players: List<Player>, matches: List<M
 // The built-in broods play each other first. Then each entered brood plays them, and those that
 // were entered after it.
 pub fn play(seed: Int, entrants: [Entrant] = []) -> Tournament {
+  require every a, one in entrants {
+    every b, other in entrants { a == b or one.name != other.name }
+  }
+
+  // The entered broods follow the built-in ones, in order.
+  spec alone = play_built_in(seed)
+  claim result.players.size == 8 + entrants.size and result.players[..8] == alone.players
+  claim every at, entrant in entrants { result.players[8 + at] == :entered(entrant) }
+  claim every played in result.matches { is_cast_from(played, result.players) }
+
+  // Every two broods meet once, and none meets itself.
+  claim every a, one in result.players {
+    every b, other in result.players { meetings(result.matches, one, other) == Int(a != b) }
+  }
+
+  // Every match is played by the rules, against the same birds.
+  claim every played in result.matches { is_fair(played, result.appetite) }
+
+  // No match depends on who else was entered. The built-in broods' are as they are with nobody
+  // entered, and each of the rest is decided by its two broods and the seed.
+  claim result.appetite == alone.appetite
+  claim result.matches.size >= 28 and result.matches[..28] == alone.matches
+  claim if entrants.is_empty() { result.matches.size == 28 }
+  claim every played in result.matches[28..] { is_challenge(played, alone.appetite, seed) }
+
+  claim never panics
+
   night = play_built_in(seed)
   appetite = night.appetite
   built_in_count = night.players.size
@@ -21,7 +48,26 @@ pub fn play(seed: Int, entrants: [Entrant] = []) -> Tournament {
 
   var matches = night.matches
   for index, left in players[built_in_count..] {
+    invariant index > 0 or matches.size == 28
+    invariant every a, one in players {
+      every b, other in players {
+        meetings(matches, one, other) == Int(has_met(a, b, 8 + index, 0))
+      }
+    }
+
     for at, right in players {
+      invariant 28 <= matches.size and matches[..28] == alone.matches
+      invariant every played in matches[28..] { is_challenge(played, appetite, seed) }
+      invariant every played in matches {
+        is_fair(played, appetite) and is_cast_from(played, players)
+      }
+
+      invariant every a, one in players {
+        every b, other in players {
+          meetings(matches, one, other) == Int(has_met(a, b, 8 + index, at))
+        }
+      }
+
       if at < built_in_count or at > built_in_count + index {
         matches.push(challenge(Pair { left: copy left, right }, appetite, seed))
       }
@@ -31,9 +77,23 @@ pub fn play(seed: Int, entrants: [Entrant] = []) -> Tournament {
   Tournament { appetite, players, matches }
 }
 
+// Whether two broods have met, once the entered brood at `index` has played those before `next`.
+spec fn has_met(a: Int, b: Int, index: Int, next: Int) -> Bool {
+  (first, second) = (min(a, b), max(a, b))
+  (left, right) = if first < 8 { (second, first) } else { (first, second) }
+  a != b and (left < index or (left == index and right < next))
+}
+
+spec fn is_challenge(played: Match, appetite: Appetite, seed: Int) -> Bool {
+  played.players.left is :entered(_) and played == challenge(played.players, appetite, seed)
+}
+
 // A match with an entered brood has a generator of its own, chosen by the two names. If it shared
 // one, its luck would depend on how many cicadas had come out in other broods' matches.
 fn challenge(players: Pair<Player>, appetite: Appetite, seed: Int) -> Match {
+  claim result.players == players and is_fair(result, appetite)
+  claim never panics
+
   var stream = 0
   for byte in concat([players.left.title(), " ", players.right.title()]) {
     stream = stream *% 131 +% Int(byte)
@@ -137,6 +197,9 @@ pub fn Tournament.challenges(self) -> List<Match> {
 
 // The closest match with an entered brood, or of all if nobody was entered.
 pub fn Tournament.feature(self) -> Match {
+  spec entered = @matches.filter(it => it.players.left is :entered(_))
+  claim result == if entered.size == 0 { closest(@matches) } else { closest(entered) }
+
   challenges = @challenges()
   if challenges.is_empty() { closest(@matches) } else { closest(challenges) }
 }
