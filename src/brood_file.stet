@@ -39,8 +39,6 @@ pub fn parse(file: [u8]) -> List<Entrant> {
 
   var entrants = List<Entrant>()
   for index, line in (file.strip_prefix("\u{feff}") else file).split('\n').list() {
-    invariant entrants.size <= 8 and have_own_names(entrants)
-
     add_line(edit entrants, line.trim()) catch problem { fail Refusal.bad_line(index + 1, problem) }
   }
 

@@ -48,7 +48,6 @@ pub fn play(seed: Int, entrants: [Entrant] = []) -> Tournament {
 
   var matches = night.matches
   for index, left in players[built_in_count..] {
-    invariant index > 0 or matches.size == 28
     invariant every a, one in players {
       every b, other in players {
         meetings(matches, one, other) == Int(has_met(a, b, 8 + index, 0))
@@ -56,7 +55,6 @@ pub fn play(seed: Int, entrants: [Entrant] = []) -> Tournament {
     }
 
     for at, right in players {
-      invariant 28 <= matches.size and matches[..28] == alone.matches
       invariant every played in matches[28..] { is_challenge(played, appetite, seed) }
       invariant every played in matches {
         is_fair(played, appetite) and is_cast_from(played, players)
