@@ -35,7 +35,8 @@
 - A card only puts a built-in brood's rush down to footsteps if they're enough to send it out.
 - A card gives a reason for an entered brood's rush only if the rule that it followed needed it: the
   last turn, a survivor, or the footsteps of the turn before. Otherwise they just "ran for it".
-- In the film, an entered motto is in quotation marks. Words too wide for their place are set smaller.
+- In the film, an entered motto is in quotation marks, and any emoji in it is gray. Words too wide for
+  their place are set smaller.
 - A motto's characters are Unicode code points. Tabs, control characters, invisible formatting marks
   and unassigned code points aren't printable.
 - In a file of broods, keywords are in lower case, a comment takes a whole line, tabs count as spaces

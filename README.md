@@ -7,11 +7,12 @@ film: an animated SVG of a minute or two, which loops in a web browser. The film
     stet build                             # builds tmp/main
     tmp/main                               # prints the standings, and saves standoff.svg
     tmp/main --seed 6 --out bluff.svg      # another night, on which the Bluffers try their luck
+    tmp/main --broods broods.txt           # enters broods of your own (see below)
 
 The same seed always gives the same standings and film. The default is 17. An existing film is
 replaced. If the film goes where standard output does, as with `--out /dev/stdout | gzip`, the
 standings are printed to standard error. The command exits with 1 if it can't save the film or write
-to standard output, and with 2 for a wrong option.
+to standard output, and with 2 for a wrong option or a file of broods that it refuses.
 
 ## The game
 - A match is two broods of 40, and twelve half-hour turns from midnight to dawn.
@@ -25,8 +26,45 @@ to standard output, and with 2 for a wrong option.
 - The standings go by total points, and give each brood's rule. The closest match is the one with the
   smallest gap in points.
 
+## Broods of your own
+`-b FILE` or `--broods FILE` enters one to eight broods beside the built-in ones. Save this as
+broods.txt, and run `tmp/main --seed 6 --broods broods.txt`:
+
+    # Blank lines, and lines like this one, are skipped.
+    brood Lurkers: let the others feed the birds
+      send all if safe > 0
+      send 2 if heard > 11 and buried = 40
+      feint 20 if turn = 3
+      send all if turn = 6
+
+- The file is UTF-8. Extra spaces and Windows line ends don't matter.
+- A name is 1 to 12 ASCII letters, and differs from every other brood's, ignoring case. The motto is 1
+  to 50 printable characters. Up to 20 rules follow, one a line.
+- A rule is `wait`, `send N` or `feint N`, where N is 1 to 40 or `all`. It may go on with `if` and
+  tests joined by `and`. A test is one of these words, then `<`, `=` or `>`, then a number from 0 to 999.
+
+| Word | Its value |
+|-|-|
+| `turn` | this turn, from 1 to 12 |
+| `heard` | the other brood's footsteps in the turn before |
+| `total` | the other brood's footsteps in all earlier turns |
+| `buried`, `eaten`, `safe` | the brood's own counts |
+
+Every brood waits through turns 1 and 2. After that, yours follows its first rule whose tests all hold,
+and waits if there's none. A move takes at most those still buried. Your brood may miss the dawn.
+
+After the standings comes each match that has an entered brood, and the film is of the closest of
+those. Here the Lurkers come fifth, and the text ends:
+
+    Lurkers 78, Gentlefolk 92
+
+    Closest match with an entered brood: Lurkers 87, Skeptics 83.
+
+If the file can't be read, has no brood, has a bad line or is where the film would go, the command
+says so, with the number of a bad line. It exits with 2, prints no standings and saves no film.
+
 ## What's proved
-These hold for every seed.
+These hold for every seed, and whatever broods are entered.
 
 **A match,** as it's recorded for the standings and the film:
 - A brood's buried, climbing, eaten and safe always add up to 40. The buried never grow in number,
@@ -40,27 +78,42 @@ These hold for every seed.
 - Both moves of a turn are chosen before either is made. A brood's move depends only on its own rule
   and habits, its own four counts and the number of footsteps that it heard in earlier turns.
 - A brood only moves cicadas that are still buried, and never in the first two turns. Only the
-  Gentlefolk can have any still buried at dawn.
+  Gentlefolk and entered broods can have any still buried at dawn.
+- After those two turns, an entered brood makes the move of its first rule whose tests all hold, cut
+  down to those still buried. It waits if no rule holds, or none are buried.
 
 **The tournament:**
-- Every two broods meet once, and none meets itself. All 28 matches have the same appetite, from 16 to
-  24, and a brood has the same habits in each. Playing them never panics.
+- Every two broods meet once, and none meets itself. All matches have the same appetite, from 16 to 24,
+  and a brood has the same habits or rules in each. Playing them never panics.
+- A match doesn't depend on who else is entered. The built-in broods' 28 are as they are with nobody
+  entered, and each of the rest is decided by its two broods and the seed.
 - The standings have one row for each brood, whose seven numbers are its totals over those matches.
-  They go by points, then by wins, and then by the order of the `Strategy` table.
-- The closest match has the smallest gap, then the fewest still turns, and then comes first. That's
-  the match that the command hands to the film and to the report.
+  They go by points, then by wins, and then by the order of the `Strategy` table, with entered
+  broods after those, in order.
+- The closest match has the smallest gap, then the fewest still turns, and then comes first. It's
+  chosen from those with an entered brood, if there are any. That's the match that the command hands
+  to the film and to the report.
+
+**The file of broods:** one that's accepted gives one to eight broods, whose names differ from each
+other's and the built-in ones', ignoring case. Those are the broods that play. If it's refused, no film
+is saved. Which files are accepted, and that the rules are read as they're written, is only tested.
+
+**The reason for an entered brood's rush** is never footsteps after a silent turn, a survivor when it
+has none, or the last minute before the last turn. That its rule asked for it is only tested.
 
 **The film's plan:** the list of shots has every turn once, in order. When a turn is timed for the
 screen, each cicada that came out keeps its brood, its fate and its place in the queue.
 
 The proofs stop there. They don't say that the film follows its plan, or that the printed table is
-the standings of all 28 matches. They say nothing of the cards' words or the saving of the file, and
+the standings of all the matches. They say nothing of the cards' words or the saving of the file, and
 only rule out a panic while the matches are played.
 
 ## What's only tested
 - That each strategy does what its rule says, by examples and against a plain model. That neither
   side tends to reach the tree first when both come out together, and that a brood's habits don't
   follow from the birds' appetite.
+- Reading a file of broods, each of its limits and each message. That the film never replaces that
+  file, by any name or link. The order in which entered broods' matches are listed.
 - That the printed text and the saved file are those of the seed's tournament, and that both arrive
   whole through pipes, links and redirections.
 - That the film shows the match as played. The tests play back the SVG's own text, and compare each
@@ -73,6 +126,8 @@ only rule out a panic while the matches are played.
     birds only sit back once they're full
   - the close-ups, the sunrise, and that a card covers the picture
 - That every line of every title card is true of the record, including the reason it gives for a rush.
+- That names and mottoes appear as typed, and that wide ones are set smaller. Whether they then fit
+  was measured by hand, in Chromium with two fonts.
 - That the file is well formed and all gray, by a Python 3 script.
 
 The tests' player is a model of a browser. It knows where a drawing stands, but not how it looks, and
@@ -83,7 +138,8 @@ Making the film stops with a panic, and saves nothing, if an animation's steps a
 run past the end, or if the birds are shown eating more than their appetite.
 
 ## The code
-In src/, `brood`, `field`, `strategy`, `standoff` and `tournament` play the game. `rules` says what a
-true record of a match is, and `fair_play` proves what can't happen in one. `screenplay` turns the
-record into shots and cards, and `film` shoots them, with a module for each layer of the picture. The
-fixed drawings are in src/art/. The film's tests watch it through `projector` and `viewer`.
+In src/, `brood`, `field`, `standoff` and `tournament` play the game. A `player` is built in, from
+`strategy`, or is an `entrant` that `brood_file` has read. `rules` says what a true record of a match
+is, and `fair_play` proves what can't happen in one. `screenplay` turns the record into shots and
+cards, and `film` shoots them, with a module for each layer of the picture. The fixed drawings are in
+src/art/. The film's tests watch it through `projector` and `viewer`.
