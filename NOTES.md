@@ -1,8 +1,9 @@
 # Notes
 
 ## Open questions
-- Is a run of spaces inside a motto kept? Extra spaces don't matter, yet a motto appears as typed.
-  Here a run counts as one space, both in what's shown and toward the 50 characters.
+- With `--film`, FIRST is named first wherever the film names both. Does that go for the verdict's
+  card when SECOND wins? Here it still names the winner alone, as in "The Lurkers won by 14 points.",
+  and the score under it has FIRST first.
 
 ## Rules that must always hold
 1. Every cicada is always counted as buried, climbing, eaten or safe, and only ever moves forward.
@@ -12,12 +13,14 @@
 4. No two cicadas share a perch, and a latecomer never gets a better branch than an earlier one.
 5. Every pairing is played once, and the standings add up what happened.
 6. The match that's filmed is the closest one, or with `--broods` the closest that has an entered
-   brood.
-7. The film shows that match exactly as played, and no title card says anything untrue of it.
+   brood. With `--film`, it's that of the two broods named, with the first on the left.
+7. The film shows that match exactly as played, and no title card says anything untrue of it. Naming
+   the broods the other way round swaps their sides, and changes nothing that happened.
 8. A match comes out the same whichever other broods are entered, and whatever their rules.
 9. An entered brood does just what its rules say, and is bound by the game like any other.
-10. If the file of broods is refused, no standings are printed and no film is saved. The film never
-    replaces that file.
+10. If the file of broods or the value of `--film` is refused, no standings are printed and no film
+    is saved. The film never replaces that file.
+11. `--film` adds one last line to the text, and changes no other.
 
 ## Other rules that a user would notice
 - Every brood waits through the first two turns, so "Still nobody moved." is true of every film.
@@ -39,6 +42,9 @@
   their place are set smaller.
 - A motto's characters are Unicode code points. Tabs, control characters, invisible formatting marks
   and unassigned code points aren't printable.
+- A run of spaces inside a motto counts as one, both in what's shown and toward the 50 characters.
 - In a file of broods, keywords are in lower case, a comment takes a whole line, tabs count as spaces
   outside a motto, and `turn=3` needs no spaces. Only the first bad line is reported.
+- Tabs and line ends around a name in `--film` count as spaces. If the file of broods is refused too,
+  only the file's fault is reported.
 - The film hurries through still turns, but leaves none out.
