@@ -53,6 +53,10 @@ pub fn Field.eaten(self) -> Int { @broods.left.eaten + @broods.right.eaten }
 pub fn Field.safe(self) -> Int { @broods.left.safe + @broods.right.safe }
 pub fn Field.are_birds_full(self) -> Bool { @eaten() == @appetite }
 
+pub fn Field.mirrored(self) -> Field {
+  Field { appetite: @appetite, broods: @broods.swapped(), points: @points.swapped() }
+}
+
 pub fn Field.emerge(edit self, side: Side, count: Count) {
   require count <= @broods.of(side).buried
 

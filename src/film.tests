@@ -115,6 +115,10 @@ test "that goes for every match of a real tournament" {
   for played in tournament.play(17).matches { expect_shown_as_played(played) }
 }
 
+test "and for one whose broods have swapped sides" {
+  for played in tournament.play(6).matches { expect_shown_as_played(played.mirrored()) }
+}
+
 test "the birds peck once for each cicada that's eaten, and then doze" {
   screen = Projector(make(match_of(:hotheads, :commuters, 17)))
   var pecks = 0

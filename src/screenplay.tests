@@ -345,6 +345,10 @@ test "no card has a line that isn't known to be true, even in its small print" (
   expect_only_true_lines(fixture.play())
 }
 
+test "nor when the broods have swapped sides" (fixture: Fixture) {
+  expect_only_true_lines(fixture.play().mirrored())
+}
+
 test "that goes for real tournaments, whose close matches have draws and one-point wins" {
   matches = List.filled_by(40, seed => tournament.play(seed)).flat_map(it => it.matches)
   expect matches.any(it => it.margin() == 0) and matches.any(it => it.margin() == 1)

@@ -13,7 +13,13 @@ pub fn Pair.of(self, side: Side) -> edit T {
   if side is :left { @left } else { @right }
 }
 
-// The claims in other modules name a side by these two, so a slip here would change them too.
+pub fn Pair.swapped(take self) -> Pair<T> {
+  Pair { left, right } = take self
+  Pair { left: right, right: left }
+}
+
+// The claims in other modules name a side by `of` and `other`, so a slip here would change them
+// too.
 pub proof fn sides_are_not_mixed_up(pair: Pair<Int>, side: Side) {
   claim pair.of(:left) == pair.left and pair.of(:right) == pair.right
   claim side.other() != side

@@ -131,6 +131,24 @@ pub fn play(players: Pair<Player>, appetite: Appetite, edit rng: random.Rng) -> 
   Match { players, rounds, at_dawn: standoff.field }
 }
 
+// The same match, with each brood on the other side. Playing it again that way round wouldn't do,
+// since those who came out together would reach the tree in another order.
+pub fn Match.mirrored(self) -> Match {
+  Match {
+    players: @players.swapped(),
+    rounds: @rounds.map(round => round.mirrored()),
+    at_dawn: @at_dawn.mirrored(),
+  }
+}
+
+fn Round.mirrored(self) -> Round {
+  Round {
+    moves: @moves.swapped(),
+    arrivals: @arrivals.map(it => Arrival { side: it.side.other(), fate: it.fate }),
+    after: @after.mirrored(),
+  }
+}
+
 pub fn Match.margin(self) -> Int { (@at_dawn.points.left - @at_dawn.points.right).abs() }
 
 pub fn Match.winner(self) -> Side? {

@@ -1,3 +1,4 @@
+import ./fixtures { Fixture }
 import ./strategy { BuiltIn, Strategy }
 
 fn player(strategy: Strategy) -> Player {
@@ -87,5 +88,23 @@ test "a brood plays the same against anyone, until it hears or suffers something
     expect a.moves.of(side) == b.moves.of(side)
     if a.moves.of(side.other()).footsteps() != b.moves.of(side.other()).footsteps() { return }
     if a.after.broods.of(side) != b.after.broods.of(side) { return }
+  }
+}
+
+test "a mirrored match has the same moves and fates, each on the other side" (fixture: Fixture) {
+  played = fixture.play()
+  mirror = played.mirrored()
+  expect mirror.mirrored() == played and mirror.at_dawn == mirror.rounds[11].after
+
+  for (was, now) in [(Side.left, Side.right), (Side.right, Side.left)] {
+    expect mirror.players.of(now) == played.players.of(was)
+    for turn, round in played.rounds {
+      seen = mirror.rounds[turn]
+      expect seen.moves.of(now) == round.moves.of(was)
+      expect seen.after.broods.of(now) == round.after.broods.of(was)
+      expect seen.after.points.of(now) == round.after.points.of(was)
+      expect seen.arrivals.map(it => (it.side == now, it.fate))
+        == round.arrivals.map(it => (it.side == was, it.fate))
+    }
   }
 }
