@@ -193,6 +193,16 @@ pub fn Tournament.challenges(self) -> List<Match> {
   @matches.filter(it => it.players.left is :entered(_))
 }
 
+// The match that these two broods played, whichever sides they had, with each on the side given.
+pub fn Tournament.match_between(self, left: Player, right: Player) -> Match {
+  for played in @matches {
+    if played.players.left == left and played.players.right == right { return played }
+    if played.players.left == right and played.players.right == left { return played.mirrored() }
+  }
+
+  panic("every two broods meet")
+}
+
 // The closest match with an entered brood, or of all if nobody was entered.
 pub fn Tournament.feature(self) -> Match {
   spec entered = @matches.filter(it => it.players.left is :entered(_))
