@@ -8,6 +8,7 @@ film: an animated SVG of a minute or two, which loops in a web browser. The film
     tmp/main                               # prints the standings, and saves standoff.svg
     tmp/main --seed 6 --out bluff.svg      # another night, on which the Bluffers try their luck
     tmp/main --broods broods.txt           # enters broods of your own (see below)
+    tmp/main --film Hotheads,Stragglers    # films that match in place of the closest (see below)
 
 The same seed always gives the same standings and film. The default is 17. An existing film is
 replaced. If the film goes where standard output does, as with `--out /dev/stdout | gzip`, the
@@ -53,8 +54,8 @@ broods.txt, and run `tmp/main --seed 6 --broods broods.txt`:
 Every brood waits through turns 1 and 2. After that, yours follows its first rule whose tests all hold,
 and waits if there's none. A move takes at most those still buried. Your brood may miss the dawn.
 
-After the standings comes each match that has an entered brood, and the film is of the closest of
-those. Here the Lurkers come fifth, and the text ends:
+After the standings comes each match that has an entered brood, and by default the film is of the
+closest of those. Here the Lurkers come fifth, and the text ends:
 
     Lurkers 78, Gentlefolk 92
 
@@ -62,6 +63,19 @@ those. Here the Lurkers come fifth, and the text ends:
 
 If the file can't be read, has no brood, has a bad line or is where the film would go, the command
 says so, with the number of a bad line. It exits with 2, prints no standings and saves no film.
+
+## Choosing the match to film
+`-f FIRST,SECOND` or `--film FIRST,SECOND` films the match between any two of the night's broods, built
+in or entered. FIRST is on the left, in bowlers, and SECOND on the right, in top hats. Either way round,
+it's the match that the standings count. Case doesn't matter, nor do spaces around a name.
+
+The text gets one more line, so `tmp/main --seed 6 --broods broods.txt --film "echoes, lurkers"` ends:
+
+    Closest match with an entered brood: Lurkers 87, Skeptics 83.
+    Filmed: Echoes 78, Lurkers 92.
+
+If the value isn't two names with a comma between them, names one brood twice or has a name that isn't
+playing, the command says so. It exits with 2, prints no standings and saves no film.
 
 ## What's proved
 These hold for every seed, and whatever broods are entered.

@@ -1,32 +1,48 @@
-// after-you [--seed N] [--broods FILE] [--out FILE]
+// after-you [--seed N] [--broods FILE] [--film FIRST,SECOND] [--out FILE]
 import cli
 import io
 import ./brood_file
 import ./entrant { Entrant }
 import ./film
+import ./film_choice
 import ./report
 import ./tournament
 
-// Plays every pairing of cicada broods, prints the standings and saves the closest match as a film.
+// Plays every pairing of cicada broods, prints the standings and saves one match as a film.
 data Options {
   seed: Int = 17,     // decides the birds' appetite, the broods' habits and their luck
   broods: cli.File?,  // a file of one to eight broods to enter beside the built-in ones
+  film: Text?,        // the two broods to film, left and right (the closest match by default)
   out: cli.File?,     // where to save the animated SVG (standoff.svg by default)
 }
 
 Options is cli.Cli {
-  seed as "-s --seed N", broods as "-b --broods FILE", out as "-o --out FILE"
+  seed as "-s --seed N",
+  broods as "-b --broods FILE",
+  film as "-f --film FIRST,SECOND",
+  out as "-o --out FILE"
 }
 
 fn main() -> u8 {
-  // There's one tournament. The film is of its closest match, and the report is of both.
+  // There's one tournament. The film is of the match that --film names, or else of the closest.
   claim tournament.play.calls.size <= 1
   claim before film.make(filmed) {
-    last tournament.play returned night and filmed == night.feature()
+    last cli.read<Options> returned given
+      and last tournament.play returned night
+      and match given.film {
+        some(names) => last film_choice.find(night, names) returned found and filmed == found
+        none => filmed == night.feature()
+      }
   }
 
-  claim before report.describe(described, named) {
-    last tournament.play returned night and described == night and film.make(named) returned _
+  // The report is of that tournament and its closest match, and names the match that was filmed.
+  claim before report.describe(described, nearest, named) {
+    last tournament.play returned night
+      and described == night
+      and nearest == night.feature()
+      and last cli.read<Options> returned given
+      and (named is none) == (given.film is none)
+      and film.make(named else nearest) returned _
   }
 
   // The broods that play are those that were read, and if they're refused, nothing is saved.
@@ -44,16 +60,19 @@ fn main() -> u8 {
 
   results = tournament.play(options.seed, entrants)
   closest = results.feature()
+  chosen = options.film.map(names => film_choice.find(results, names)) catch e {
+    return io.report(2, "after-you: {e}")
+  }
 
   // This has to be asked before the save, which replaces the file.
   does_film_take_stdout = takes_stdout(path)
 
   // The film is saved first, so that a reader who stops early, as `head` does, can't lose it.
-  io.save_or_print(path, add => add(film.make(closest))) catch e {
+  io.save_or_print(path, add => add(film.make(chosen else closest))) catch e {
     return io.report(1, "after-you: the film wasn't saved: {e}")
   }
 
-  standings = report.describe(results, closest)
+  standings = report.describe(results, closest, chosen)
   if does_film_take_stdout {
     io.print_error(standings.trim_end())
     return 0

@@ -102,35 +102,35 @@ fn expect_printed(arguments: Str, broods: Str, stdout: Str) {
   })
 }
 
+const standings_with_lurkers = """
+  36 matches. The birds had room for 22 cicadas in each, but nobody was told.
+
+  Brood       Points  Won  Drawn  Lost  Safe  Eaten  Buried  Their rule
+  Bluffers       747    6      0     2   253     67       0  feint, and wait for somebody to believe it
+  Skeptics       735    4      0     4   249     71       0  hear a rush, and send someone to check
+  Stragglers     734    8      0     0   291     29       0  hold until the last minute
+  Echoes         688    3      0     5   183    137       0  rush when the other side rushes
+  Lurkers        661    3      0     5   191    129       0  let the others feed the birds
+  Scouts         651    4      0     4   254     66       0  send up a few, and follow if any live
+  Hotheads       638    1      0     7   166    154       0  all go early, whatever they hear
+  Commuters      544    3      0     5   203    117       0  leave in even batches until dawn
+  Gentlefolk     446    4      0     4   178     22     120  wait until the others have all gone
+
+  Lurkers 78, Scouts 92
+  Lurkers 92, Echoes 78
+  Lurkers 92, Bluffers 78
+  Lurkers 78, Stragglers 92
+  Lurkers 78, Hotheads 92
+  Lurkers 78, Commuters 92
+  Lurkers 87, Skeptics 83
+  Lurkers 78, Gentlefolk 92
+
+  Closest match with an entered brood: Lurkers 87, Skeptics 83.
+
+  """
+
 test "enters a brood beside the built-in ones" with scenarios {
-  printed = """
-    36 matches. The birds had room for 22 cicadas in each, but nobody was told.
-
-    Brood       Points  Won  Drawn  Lost  Safe  Eaten  Buried  Their rule
-    Bluffers       747    6      0     2   253     67       0  feint, and wait for somebody to believe it
-    Skeptics       735    4      0     4   249     71       0  hear a rush, and send someone to check
-    Stragglers     734    8      0     0   291     29       0  hold until the last minute
-    Echoes         688    3      0     5   183    137       0  rush when the other side rushes
-    Lurkers        661    3      0     5   191    129       0  let the others feed the birds
-    Scouts         651    4      0     4   254     66       0  send up a few, and follow if any live
-    Hotheads       638    1      0     7   166    154       0  all go early, whatever they hear
-    Commuters      544    3      0     5   203    117       0  leave in even batches until dawn
-    Gentlefolk     446    4      0     4   178     22     120  wait until the others have all gone
-
-    Lurkers 78, Scouts 92
-    Lurkers 92, Echoes 78
-    Lurkers 92, Bluffers 78
-    Lurkers 78, Stragglers 92
-    Lurkers 78, Hotheads 92
-    Lurkers 78, Commuters 92
-    Lurkers 87, Skeptics 83
-    Lurkers 78, Gentlefolk 92
-
-    Closest match with an entered brood: Lurkers 87, Skeptics 83.
-
-    """
-
-  expect_printed("--seed 6 --broods broods.txt", lurkers, printed)
+  expect_printed("--seed 6 --broods broods.txt", lurkers, standings_with_lurkers)
 }
 
 test "enters several, which may tie and may never move" with scenarios {
@@ -293,4 +293,86 @@ test "refuses a file that's missing or has no brood" with scenarios {
 test "refuses a file that's also where the film would go" with scenarios {
   arguments = each("--broods broods.txt --out ./broods.txt", "-b standoff.svg")
   expect_refused(arguments, lurkers, "their file is also where the film would go (see --out)")
+}
+
+test "films the match that's asked for, in place of a draw in which nobody moves" with scenarios {
+  printed = """
+    36 matches. The birds had room for 22 cicadas in each, but nobody was told.
+
+    Brood       Points  Won  Drawn  Lost  Safe  Eaten  Buried  Their rule
+    Bluffers       775    7      0     1   296     24       0  feint, and wait for somebody to believe it
+    Skeptics       745    4      0     4   229     91       0  hear a rush, and send someone to check
+    Stragglers     735    8      0     0   276     44       0  hold until the last minute
+    Echoes         728    3      0     5   202    118       0  rush when the other side rushes
+    Hotheads       679    2      0     6   166    154       0  all go early, whatever they hear
+    Scouts         528    3      0     5   189    131       0  send up a few, and follow if any live
+    Commuters      500    2      0     6   156    164       0  leave in even batches until dawn
+    Gentlefolk     354    3      1     4   138     22     160  wait until the others have all gone
+    Copycats       354    3      1     4   138     22     160  go when they go
+
+    Copycats 0, Scouts 78
+    Copycats 92, Echoes 78
+    Copycats 78, Bluffers 92
+    Copycats 0, Stragglers 78
+    Copycats 92, Hotheads 78
+    Copycats 0, Commuters 78
+    Copycats 92, Skeptics 78
+    Copycats 0, Gentlefolk 0
+
+    Closest match with an entered brood: Copycats 0, Gentlefolk 0.
+    Filmed: Copycats 78, Bluffers 92.
+
+    """
+
+  copycats = "brood Copycats: go when they go\nsend all if heard > 11\n"
+  expect_printed("--seed 1 --broods broods.txt --film Copycats,Bluffers", copycats, printed)
+}
+
+test "the filmed broods are spelled as in the standings" with scenarios {
+  printed = standings_for_17 + "Filmed: Hotheads 81, Stragglers 90.\n"
+  expect_printed("-f hotheads,STRAGGLERS", "", printed)
+}
+
+test "a built-in brood can be named first, against an entered one or not" with scenarios {
+  (names, score) = each(
+    ("Echoes, Lurkers", "Echoes 78, Lurkers 92"),
+    ("Echoes,Bluffers", "Echoes 78, Bluffers 92"),
+    ("Skeptics,Lurkers", "Skeptics 83, Lurkers 87"),
+  )
+
+  printed = "{standings_with_lurkers}Filmed: {score}.\n"
+  expect_printed("--seed 6 --broods broods.txt --film '{names}'", lurkers, printed)
+}
+
+test "naming the closest match gives the usual film, and still adds its line" with scenarios {
+  with_tool(() => {
+    stdout = standings_for_17 + "Filmed: Scouts 81, Stragglers 90.\n"
+    expect run_command("--film Scouts,Stragglers") == CommandResult { stdout }
+    expect read_file("standoff.svg") == film.make(tournament.play(17).feature())
+  })
+}
+
+test "refuses a bad --film, prints no standings and leaves an earlier film alone" with scenarios {
+  not_two = "needs two names with a comma between them, but got"
+  (value, why) = each(
+    ("Lurkers,Scouts", "names a brood that isn't playing: Lurkers"),
+    ("Lurkers,Larks", "names broods that aren't playing: Lurkers and Larks"),
+    ("Scouts,scouts", "names the Scouts twice, and a brood never plays itself"),
+    ("Scouts", "{not_two} Scouts"),
+    ("Scouts,Echoes,Bluffers", "{not_two} \"Scouts,Echoes,Bluffers\""),
+    ("''", "{not_two} \"\""),
+  )
+
+  with_tool(() => {
+    write_file("standoff.svg", "an earlier film")
+    stderr = "after-you: --film {why}\n"
+    expect run_command("{each("--film", "-f")} {value}") == CommandResult { exit_code: 2, stderr }
+    expect read_file("standoff.svg") == "an earlier film"
+  })
+}
+
+test "the help gives --film" with scenarios {
+  with_tool(() => {
+    expect run_command("--help").stdout.contains("-f, --film FIRST,SECOND")
+  })
 }

@@ -23,7 +23,7 @@ pub fn score_line(played: Match) -> Text {
   "{played.title(:left)} {points.left}, {played.title(:right)} {points.right}"
 }
 
-// Lists the matches that have an entered brood, if there are any, and names the one that's filmed.
+// Lists the matches that have an entered brood, if there are any, and names the closest.
 fn ending(challenges: [Match], closest: Match) -> Text {
   if challenges.is_empty() { return "Closest match: {score_line(closest)}." }
 
@@ -34,12 +34,14 @@ fn ending(challenges: [Match], closest: Match) -> Text {
     """
 }
 
-pub fn describe(results: Tournament, closest: Match) -> Text {
+// `chosen` is the match that was filmed in place of the closest, if the user named one.
+pub fn describe(results: Tournament, closest: Match, chosen: Match?) -> Text {
+  filmed = chosen.map(played => "Filmed: {score_line(played)}.\n") else ""
   """
     {results.matches.size} matches. The birds had room for {results.appetite} cicadas in each, but nobody was told.
 
     {standings_table(tournament.standings(results.players, results.matches))}
     {ending(results.challenges(), closest)}
-
+    {filmed}
     """
 }
