@@ -46,5 +46,5 @@
 - In a file of broods, keywords are in lower case, a comment takes a whole line, tabs count as spaces
   outside a motto, and `turn=3` needs no spaces. Only the first bad line is reported.
 - Tabs and line ends around a name in `--film` count as spaces. If the file of broods is refused too,
-  only the file's fault is reported.
+  only the file's fault is reported. A message shows about the first 1,000 bytes of a bad name.
 - The film hurries through still turns, but leaves none out.
