@@ -106,7 +106,13 @@ These hold for every seed, and whatever broods are entered.
   broods after those, in order.
 - The closest match has the smallest gap, then the fewest still turns, and then comes first. It's
   chosen from those with an entered brood, if there are any. That's the match that the command hands
-  to the film and to the report.
+  to the report as the closest, and without `--film` to the film.
+
+**With `--film`,** the command hands the film the night's match between the two broods named, with the
+first on the left, and hands the report that same match as the one filmed. If the broods have to swap
+sides, each keeps its moves, counts and points in every turn, and each cicada its fate and its place in
+the queue. Two different names of broods that are playing, with a comma between them, are never
+refused. With any other value, no film is saved.
 
 **The file of broods:** one that's accepted gives one to eight broods, whose names differ from each
 other's and the built-in ones', ignoring case. Those are the broods that play. If it's refused, no film
@@ -128,6 +134,8 @@ only rule out a panic while the matches are played.
   follow from the birds' appetite.
 - Reading a file of broods, each of its limits and each message. That the film never replaces that
   file, by any name or link. The order in which entered broods' matches are listed.
+- The words of the `Filmed:` line, and that the film names FIRST first. The message and the exit code
+  for a `--film` that's refused, and that no standings are printed.
 - That the printed text and the saved file are those of the seed's tournament, and that both arrive
   whole through pipes, links and redirections.
 - That the film shows the match as played. The tests play back the SVG's own text, and compare each

@@ -22,6 +22,24 @@ pub Refusal is Shown {
 }
 
 pub fn find(night: Tournament, value: Str) -> Match {
+  // It's one of the night's matches, between the two broods named, with the first on the left.
+  claim if succeeds {
+    are_named(result.players.left, result.players.right, value)
+      and tournament.was_played(result, night.matches)
+  }
+
+  // No brood meets itself.
+  claim if succeeds { result.players.left != result.players.right }
+
+  // Any two of the night's broods may be named, in either order.
+  claim if fails {
+    every left in night.players {
+      every right in night.players {
+        not are_named(left, right, value) or left.title().equals_no_case_ascii(right.title())
+      }
+    }
+  }
+
   (first, second) = split_names(value) else fail Refusal.not_two_names(value)
   match (player_named(night, first), player_named(night, second)) {
     (some(left), some(right)) if left == right => fail Refusal.named_twice(left.title())
@@ -30,6 +48,14 @@ pub fn find(night: Tournament, value: Str) -> Match {
     (some(_), none) => fail Refusal.unknown(second)
     (none, none) => fail Refusal.both_unknown(first, second)
   }
+}
+
+// Whether the value is two names with a comma between them, and they're these broods', in order.
+spec fn are_named(left: Player, right: Player, value: Str) -> Bool {
+  value.cut(',') is (first, some(second))
+    and not (first.is_blank() or second.is_blank() or second.has(','))
+    and left.title().equals_no_case_ascii(first.trim())
+    and right.title().equals_no_case_ascii(second.trim())
 }
 
 fn split_names(value: Str) -> (Str, Str)? {

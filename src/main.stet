@@ -52,6 +52,11 @@ fn main() -> u8 {
 
   claim before io.save_or_print(_, _) { read_entrants returned _ }
 
+  // Nor is anything saved if --film is refused.
+  claim before io.save_or_print(_, _) {
+    last cli.read<Options> returned given and (given.film is none or film_choice.find returned _)
+  }
+
   options = cli.read<Options>("after-you") catch e { return cli.report(e) }
   path: Path = options.out?.path() else "standoff.svg"
   entrants = read_entrants(options.broods, path) catch e {

@@ -116,3 +116,29 @@ pub spec fn are_chosen_blind(rounds: [Round], players: Pair<Player>, midnight: F
     }
   }
 }
+
+// Whether two records differ only in that each brood is on the other side.
+pub spec fn is_mirror(mirror: Match, played: Match) -> Bool {
+  mirror.players.left == played.players.right
+    and mirror.players.right == played.players.left
+    and is_mirror_field(mirror.at_dawn, played.at_dawn)
+    and mirror.rounds.size == played.rounds.size
+    and every turn, round in played.rounds { is_mirror_round(mirror.rounds[turn], round) }
+}
+
+pub spec fn is_mirror_round(mirror: Round, round: Round) -> Bool {
+  mirror.moves.left == round.moves.right
+    and mirror.moves.right == round.moves.left
+    and is_mirror_field(mirror.after, round.after)
+    and mirror.arrivals.size == round.arrivals.size
+    and every at, arrival in round.arrivals {
+      mirror.arrivals[at].side != arrival.side and mirror.arrivals[at].fate == arrival.fate
+    }
+}
+
+pub spec fn is_mirror_field(mirror: Field, field: Field) -> Bool {
+  mirror.appetite == field.appetite and every side: Side {
+    mirror.broods.of(side) == field.broods.of(side.other())
+      and mirror.points.of(side) == field.points.of(side.other())
+  }
+}

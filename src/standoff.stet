@@ -134,6 +134,8 @@ pub fn play(players: Pair<Player>, appetite: Appetite, edit rng: random.Rng) -> 
 // The same match, with each brood on the other side. Playing it again that way round wouldn't do,
 // since those who came out together would reach the tree in another order.
 pub fn Match.mirrored(self) -> Match {
+  claim rules.is_mirror(result, self)
+
   Match {
     players: @players.swapped(),
     rounds: @rounds.map(round => round.mirrored()),
@@ -142,6 +144,8 @@ pub fn Match.mirrored(self) -> Match {
 }
 
 fn Round.mirrored(self) -> Round {
+  claim rules.is_mirror_round(result, self)
+
   Round {
     moves: @moves.swapped(),
     arrivals: @arrivals.map(it => Arrival { side: it.side.other(), fate: it.fate }),

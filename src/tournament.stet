@@ -195,12 +195,20 @@ pub fn Tournament.challenges(self) -> List<Match> {
 
 // The match that these two broods played, whichever sides they had, with each on the side given.
 pub fn Tournament.match_between(self, left: Player, right: Player) -> Match {
+  claim result.players.left == left and result.players.right == right
+  claim was_played(result, @matches)
+
   for played in @matches {
     if played.players.left == left and played.players.right == right { return played }
     if played.players.left == right and played.players.right == left { return played.mirrored() }
   }
 
   panic("every two broods meet")
+}
+
+// Whether this is one of the matches, either way round.
+pub spec fn was_played(shown: Match, matches: [Match]) -> Bool {
+  any played in matches { shown == played or rules.is_mirror(shown, played) }
 }
 
 // The closest match with an entered brood, or of all if nobody was entered.
