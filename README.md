@@ -99,34 +99,38 @@ These hold for every seed, and whatever broods are entered.
 **The tournament:**
 - Every two broods meet once, and none meets itself. All matches have the same appetite, from 16 to 24,
   and a brood has the same habits or rules in each. Playing them never panics.
-- A match doesn't depend on who else is entered. The built-in broods' 28 are as they are with nobody
-  entered, and each of the rest is decided by its two broods and the seed.
-- The standings have one row for each brood, whose seven numbers are its totals over those matches.
-  They go by points, then by wins, and then by the order of the `Strategy` table, with entered
-  broods after those, in order.
-- The closest match has the smallest gap, then the fewest still turns, and then comes first. It's
-  chosen from those with an entered brood, if there are any. That's the match that the command hands
-  to the report as the closest, and without `--film` to the film.
+- A match doesn't depend on who else is entered. The built-in broods' 28 are decided by the seed alone,
+  and each of the rest by the seed, its two broods and which of them plays on the left. When two entered
+  broods meet, it's only tested that the one that's earlier in the file always plays on the left.
+- The standings have one row for each brood, whose seven numbers are its totals over the matches. They
+  go by points, then by wins, and then by the order of the `Strategy` table, with entered broods after
+  those, in order.
+- The closest match has the smallest gap in points. A tie goes to the one with the fewest turns in which
+  both broods waited, and then to the first played. If broods are entered, only their matches count.
 
-**With `--film`,** the command hands the film the night's match between the two broods named, with the
-first on the left, and hands the report that same match as the one filmed. If the broods have to swap
-sides, each keeps its moves, counts and points in every turn, and each cicada its fate and its place in
-the queue. Two different names of broods that are playing, with a comma between them, are never
-refused. With any other value, no film is saved.
+**The match that's filmed:**
+- Without `--film`, it's the closest match.
+- With `--film`, it's the night's match between the two broods named, with the first on the left. If
+  they have to swap sides, each keeps its moves, counts and points in every turn, and each cicada its
+  fate and its place in the queue.
+- If `--film` isn't the names of two different broods that are playing, with a comma between them, no
+  film is saved. If it is, the search for their match never refuses it.
 
-**The file of broods:** one that's accepted gives one to eight broods, whose names differ from each
-other's and the built-in ones', ignoring case. Those are the broods that play. If it's refused, no film
-is saved. Which files are accepted, and that the rules are read as they're written, is only tested.
+**The file of broods** gives one to eight broods if it's accepted, and their names differ from each
+other's and the built-in ones', ignoring case. The rest is only tested: which files are accepted, that
+the broods and rules that play are those in the file, and that a refused file saves no film.
 
-**The reason for an entered brood's rush** is never footsteps after a silent turn, a survivor when it
-has none, or the last minute before the last turn. That its rule asked for it is only tested.
+**The reason for an entered brood's rush** fits the counts and footsteps that it's worked out from. It's
+never footsteps after a silent turn, a survivor when there's none, or the last minute before the last
+turn. That the film works it out from the right turn, and that the brood's rule asked for it, is only
+tested.
 
 **The film's plan:** the list of shots has every turn once, in order. When a turn is timed for the
 screen, each cicada that came out keeps its brood, its fate and its place in the queue.
 
-The proofs stop there. They don't say that the film follows its plan, or that the printed table is
-the standings of all the matches. They say nothing of the cards' words or the saving of the file, and
-only rule out a panic while the matches are played.
+The proofs stop there. They say which match a film is of, but not that a film gets made or saved, or
+that it follows its plan. They don't say that the printed table is the standings of all the matches, or
+that the cards' words are true. They only rule out a panic while the matches are played.
 
 ## What's only tested
 - That each strategy does what its rule says, by examples and against a plain model. That neither
