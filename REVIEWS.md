@@ -42,3 +42,46 @@ committed program has none of them. README.md now says which part of each rule i
 - `main` exits with 2 on a good `--film`.
 - Two entered broods swap sides, and so change their luck, when a third is entered.
 - `announce_rush` asks for a reason with the counts from after the rush.
+
+## 2027-01-06, at 646f516
+**No bug found.** This review looked where the one above didn't. It didn't check what's called proved.
+
+### What was tried
+- The printed text of 2,000 nights with random broods, and seeds that were small, negative or huge. A
+  separate script checked the points, wins, draws and losses, the order of the standings and of the
+  matches, and the closest match, with its tie-break in 399 nights. It also replayed 34,791 matches in
+  which luck plays no part, and got the same scores.
+- That nothing changed for those who don't use the new options. On 500 seeds, the text and the film are
+  byte for byte those of the builds from before `--broods` (39315b3) and before `--film` (503783e).
+- Nine whole films in Chromium, read about ten times a second, some on their second or 21st loop. The
+  counts always added up to 40, and agreed with the cicadas eaten and perched. Also a film playing in
+  real time in an `<img>`, and one in a phone's window and in a very wide one.
+- Every printable character of Unicode 14 in a motto. Each reached the standings and a well-formed film
+  unchanged. For 5,034 of them, a motto of 50 was measured in Chromium with two fonts. Only some
+  combining marks were too wide for the card.
+- About 45 ways of giving options and paths, including named pipes, a reader or a writer that stalls
+  for 70 seconds, a closed standard output, and a save that fails partway, which keeps the old film.
+
+### For the owner to decide
+The seven points above still stand. Of these, 8 and 9 come closest to breaking a written rule.
+
+8. **A built-in brood's motto is given as a fact, even when the film contradicts it.** With
+   `--seed 6 --film Bluffers,Gentlefolk`, a card says "The Gentlefolk, in top hats, wait until the others
+   have all gone." Then all 40 go while every Bluffer is still buried. On 28 of seeds 0 to 499, such as 9,
+   the default film has that card, and the two broods go together. NOTES.md's rule 7 forbids an untrue
+   card. This isn't counted as a bug, since the card gives their plan and the feint is meant to fool
+   them. Should these mottoes be in quotation marks too?
+9. **Some mottoes are stretched, though they'd fit as they are.** `Mời bạn đi trước, chúng tôi sẽ đợi` is
+   drawn 1.4 times its natural width, and Arabic with vowel marks, `تَفَضَّلْ أَنْتَ أَوَّلًا`, 2.6 times. A
+   motto of `a` and 49 of U+030A is drawn 21 times as wide, and its marks pile up over both broods'
+   names. That one doesn't fit its place, but isn't counted, since it would only be typed as a prank.
+10. **A card can blame footsteps for a rush that would have happened anyway.** Give Larks the rules
+    `send all if heard > 0 and turn = 10` and `send all if turn = 10`. `--film Larks,Commuters` says
+    "Footsteps overhead! The Larks ran for it." NOTES.md allows this, as only the rule followed counts.
+11. **A brood's main rush can go without a card.** Give Larks `send 1 if turn = 3` and
+    `send 38 if turn = 5`. `--film Larks,Stragglers` has a card for the one volunteer, and none for the
+    38. Nor do the last 26 get one with `send 14 if turn = 3` and `send all`.
+12. **Point 1 can cost a file.** `-b a.txt -b b.txt --out a.txt` replaces the broods in a.txt with the
+    film, and exits with 0. With a single `-b a.txt`, that's refused.
+13. **Point 6 needs no full disk.** `tmp/main > standoff.svg 2>&1` saves the film and exits with 0, and
+    the standings are lost.
