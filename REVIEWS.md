@@ -85,3 +85,45 @@ The seven points above still stand. Of these, 8 and 9 come closest to breaking a
     film, and exits with 0. With a single `-b a.txt`, that's refused.
 13. **Point 6 needs no full disk.** `tmp/main > standoff.svg 2>&1` saves the film and exits with 0, and
     the standings are lost.
+
+## 2027-01-07, at a36264e
+**No bug found.** This review looked where the two above didn't. It didn't check what's called proved.
+
+### What was tried
+- The program that `stet release` makes. On 3,000 nights, most with random broods, its text and film
+  were byte for byte those of `stet build`'s. In each film, the ids were unique, every reference had
+  its target, and every animation's times were in order. The 16 given cases pass too.
+- 900 runs interrupted, terminated or killed at a random moment. The film was always the whole old one
+  or the whole new one. A third left a temporary file, which the next save removed.
+- About 60 ways of running it: on a terminal, a socket or a non-blocking pipe, in a deleted folder, with
+  few descriptors, with odd or very long file names, and through dangling or looping links. A private
+  film stays private, `>>` keeps what was there, and the file given to `--broods` was never replaced.
+- That the film is black and white on screen, and not just in its text. About 14,000 characters in
+  mottoes, emoji among them, gave no colored pixel in Chromium with a color emoji font. With the gray
+  filter taken out, they did.
+- That luck is even. Four broods with the one rule `send all` met on 24,000 seeds, and in no pairing
+  did a side win more often than chance allows. On 4,000 seeds, each appetite came up about equally.
+- Files of broods joined by `cat`, rules that can never hold, and about 20 more mistyped values of
+  `--film`. A file of 50 million blank lines took a second, and 815 MB of memory.
+
+No other browser was at hand. All runs were as root, so a file or folder that's denied wasn't tried.
+
+### For the owner to decide
+The 13 points above still stand, since the program hasn't changed. None of these breaks a written rule.
+
+14. **`-o` typed for `-b` costs the file of broods.** `tmp/main -o broods.txt` replaces it with the film,
+    and exits with 0. README.md says that an existing film is replaced, but so is any other file.
+    Should one that isn't an SVG be refused?
+15. **A rule that can never be followed is accepted without a word.** Larks with the one rule
+    `send all if turn = 1` never come out, and score 0. So it goes for `turn = 0` and `turn = 13`.
+    README.md does say that every brood waits through turns 1 and 2. Should there be a warning?
+16. **Joining two good files of broods can lose a brood.** If a.txt ends in a comment with no line end,
+    `cat a.txt b.txt` puts b.txt's first heading inside that comment. That brood isn't entered, its rules
+    go to the brood before it, and the exit code is 0.
+17. **Joining them can also be refused, for a fault that can't be seen.** If b.txt begins with a
+    byte-order mark, its `brood` line gets "a line has to begin with brood, wait, send, feint or #". So
+    does a rule that's indented with no-break spaces, as when it's pasted from a web page.
+18. **A motto can be blank, or close its own quotation marks.** U+FE0F alone is accepted, and its card
+    has quotation marks around nothing. `x” The Owls lie. “y` is shown as `“x” The Owls lie. “y”`, so that
+    the middle reads as the film's own words. Both would only be typed as a prank.
+19. **Some films are shorter than README.md's "a minute or two".** The 3,000 ran from 47 to 90 seconds.
