@@ -376,3 +376,13 @@ test "the help gives --film" with scenarios {
     expect run_command("--help").stdout.contains("-f, --film FIRST,SECOND")
   })
 }
+
+test "-o typed for -b doesn't cost the file of broods" with scenarios {
+  with_tool(() => {
+    write_file("broods.txt", lurkers)
+    run = run_command("--seed 6 -o broods.txt")
+    expect read_file("broods.txt") == lurkers
+    expect run.exit_code == 2 and run.stdout == ""
+    expect run.stderr.contains("broods.txt") and run.stderr.contains("--out")
+  })
+}
