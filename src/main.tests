@@ -1,5 +1,8 @@
 // These tests run the real main on a simulated machine.
-import server/scenarios { CommandResult, read_file, run_command, write_file }
+import file_details
+import system { Disk, Fs }
+import unix { FileControl, FileInfo }
+import server/scenarios { CommandResult, main_host, read_file, run_command, write_file }
 
 fn with_tool(scene: fn()) { scenarios.run(main, autostart: false, scene) }
 
@@ -385,4 +388,61 @@ test "-o typed for -b doesn't cost the file of broods" with scenarios {
     expect run.exit_code == 2 and run.stdout == ""
     expect run.stderr.contains("broods.txt") and run.stderr.contains("--out")
   })
+}
+
+// The ways for the film to reach a file: the arguments, the name that they give, and the file's
+// own.
+table Route       | arguments: Str     | given: Str     | file: Str {
+  by_default      | ""                 | "standoff.svg" | "standoff.svg"
+  named           | "-o kept.txt"      | "kept.txt"     | "kept.txt"
+  linked          | "--out near"       | "near"         | "kept.txt"
+  linked_twice    | "--out far"        | "far"          | "kept.txt"
+  default_is_link | "-f Scouts,Echoes" | "standoff.svg" | "kept.txt"
+}
+
+fn lay_out(route: Route, contents: [u8], is_readable: Bool) {
+  write_file(route.file, contents)
+  main_host().edit_disk(disk => {
+    with Fs, Disk, FileInfo, FileControl = edit disk {
+      file_details.make_symlink("kept.txt", "near")
+      file_details.make_symlink("near", "far")
+      if route is :default_is_link { file_details.make_symlink("kept.txt", "standoff.svg") }
+      if not is_readable { file_details.chmod("./{route.file}", 0o200) }
+    }
+  })
+}
+
+fn all_files() -> Map<Text, List<u8>> { main_host().edit_disk(disk => disk.files) }
+
+fn expect_only_replaced_if_allowed(route: Route, contents: [u8], is_readable: Bool) {
+  with_tool(() => {
+    lay_out(route, contents, is_readable)
+    before = all_files()
+    run = run_command(route.arguments)
+    if is_readable and (contents.is_empty() or contents.starts_with("<svg")) {
+      expect run.exit_code == 0 and run.stderr == ""
+      expect read_file(route.file)?.contains("Still nobody moved.") == true
+    } else {
+      expect run.exit_code == 2 and run.stdout == ""
+      expect run.stderr.contains(route.given) and run.stderr.contains("--out")
+      expect all_files() == before
+    }
+  })
+}
+
+test "the film only replaces a file that can be read, and is empty or begins with <svg"
+    with scenarios {
+  contents =
+    each("", "<svg", "<svg/>\n", "<", "<sv", "<SVG", "\n<svg", "\u{feff}<svg", "<?xml?><svg")
+  expect_only_replaced_if_allowed(each(Route.all), contents, each(true, false))
+}
+
+type Overlap = Int where 0 <= it <= 4
+
+test "that goes for any bytes, however much of <svg comes first" (
+  route: Route,
+  overlap: Overlap,
+  rest: List<u8>,
+) with scenarios {
+  expect_only_replaced_if_allowed(route, concat(["<svg"[..overlap], rest]), true)
 }
