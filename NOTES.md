@@ -1,9 +1,9 @@
 # Notes
 
 ## Open questions
-- With `--film`, FIRST is named first wherever the film names both. Does that go for the verdict's
-  card when SECOND wins? Here it still names the winner alone, as in "The Lurkers won by 14 points.",
-  and the score under it has FIRST first.
+- Does rule 12 go for a file that the shell has opened to be overwritten, as in
+  `--out /dev/stdout 1<> notes.txt`? Here the film goes wherever standard output does, as it does after
+  `>`, so it overwrites that file.
 
 ## Rules that must always hold
 1. Every cicada is always counted as buried, climbing, eaten or safe, and only ever moves forward.
@@ -21,6 +21,7 @@
 10. If the file of broods or the value of `--film` is refused, no standings are printed and no film
     is saved. The film never replaces that file.
 11. `--film` adds one last line to the text, and changes no other.
+12. The film never replaces a file that has something in it and doesn't begin with `<svg`.
 
 ## Other rules that a user would notice
 - Every brood waits through the first two turns, so "Still nobody moved." is true of every film.
@@ -47,4 +48,10 @@
   outside a motto, and `turn=3` needs no spaces. Only the first bad line is reported.
 - Tabs and line ends around a name in `--film` count as spaces. If the file of broods is refused too,
   only the file's fault is reported. A message shows about the first 1,000 bytes of a bad name.
+- The verdict's sentence names the winner alone, and the score under it has FIRST first.
+- The file that the film would replace is looked at last, just before the save, so any other refusal
+  comes first. It isn't locked, so what another program puts there in that moment may be replaced.
+- `<svg` has to be a file's first four bytes, so one that begins with `<?xml` or a space is refused.
+- A link to the file that standard output or error is writing to stands for that stream, so after `>>`
+  the film is added. That file's own name doesn't, so `--out notes.txt >> notes.txt` is refused.
 - The film hurries through still turns, but leaves none out.

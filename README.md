@@ -10,10 +10,16 @@ film: an animated SVG of a minute or two, which loops in a web browser. The film
     tmp/main --broods broods.txt           # enters broods of your own (see below)
     tmp/main --film Hotheads,Stragglers    # films that match in place of the closest (see below)
 
-The same seed always gives the same standings and film. The default is 17. An existing film is
-replaced. If the film goes where standard output does, as with `--out /dev/stdout | gzip`, the
-standings are printed to standard error. The command exits with 1 if it can't save the film or write
-to standard output, and with 2 for a wrong option or a file of broods that it refuses.
+The same seed always gives the same standings and film. The default is 17. If the film goes where
+standard output does, as with `--out /dev/stdout | gzip`, the standings are printed to standard error.
+
+The film replaces an ordinary file only if that file is empty or begins with `<svg`. Any other, or one
+that can't be read, is refused. This goes for standoff.svg too, and through links. **An SVG that isn't a
+film may still be replaced.** Pipes, devices and `--out /dev/stdout >> FILE` replace nothing, so they
+aren't checked.
+
+The command exits with 1 if it can't save the film or write to standard output. If it refuses an option,
+a file of broods or to replace a file, it says why, exits with 2, prints no standings and changes no file.
 
 ## The game
 - A match is two broods of 40, and twelve half-hour turns from midnight to dawn.
@@ -138,6 +144,8 @@ that the cards' words are true. They only rule out a panic while the matches are
   follow from the birds' appetite.
 - Reading a file of broods, each of its limits and each message. That the film never replaces that
   file, by any name or link. The order in which entered broods' matches are listed.
+- That the film only replaces a file that's empty or begins with `<svg`, by any name or link, and still
+  goes down a pipe or after `>>`. A file that can't be read is only tried on a simulated disk.
 - The words of the `Filmed:` line, and that the film names FIRST first. The message and the exit code
   for a `--film` that's refused, and that no standings are printed.
 - That the printed text and the saved file are those of the seed's tournament, and that both arrive

@@ -1,6 +1,7 @@
 // after-you [--seed N] [--broods FILE] [--film FIRST,SECOND] [--out FILE]
 import cli
 import io
+import system { Disk }
 import ./brood_file
 import ./entrant { Entrant }
 import ./film
@@ -69,6 +70,13 @@ fn main() -> u8 {
     return io.report(2, "after-you: {e}")
   }
 
+  check_replaceable(path) catch e {
+    return match e {
+      FileInTheWay(refusal) => io.report(2, "after-you: {refusal}")
+      io.Error(cause) => io.report(1, "after-you: the film wasn't saved: {cause}")
+    }
+  }
+
   // This has to be asked before the save, which replaces the file.
   does_film_take_stdout = takes_stdout(path)
 
@@ -102,6 +110,36 @@ fn read_entrants(file: cli.File?, film_path: Path) -> List<Entrant> {
   // If either path can't be looked at, it's for the read or the save to say why.
   if (io.is_same_file(path, film_path) catch _ { false }) { fail FilmInTheWay {} }
   brood_file.parse(io.read(path))
+}
+
+type FileInTheWay = not_svg(Text) | unreadable(io.Error)
+
+FileInTheWay is Shown {
+  fn text(self) -> LogLine {
+    match self {
+      :not_svg(name) => "the film would replace {name}, which doesn't begin with <svg (see --out)"
+      :unreadable(cause) => "the film would replace a file that can't be read: {cause} (see --out)"
+    }
+  }
+}
+
+// Fails if the film would replace a file that it may not, or if the path can't be looked at.
+fn check_replaceable(path: Path) {
+  if io.stat(path)?.kind != :file or is_link_to_stream(path) { return }
+
+  var start: [u8; 4] = [0; 4]
+  size = io.open(path).read_at(0, edit start) catch e { fail FileInTheWay.unreadable(e) }
+  if size > 0 and start[..size] != "<svg".bytes { fail FileInTheWay.not_svg(path.display()) }
+}
+
+// Whether this is a link to the file that standard output or error is writing to, as /dev/stdout is
+// after `>> file`. A save writes to that stream, and replaces nothing.
+fn is_link_to_stream(path: Path) -> Bool {
+  // Neither of the last two tests will do alone. A stream may have the file open only to read, and
+  // `:same`, for a link that a save wouldn't follow, is also the answer if the disk fails.
+  io.stat_no_follow(path)?.kind == :link
+    and (io.is_same_file(path, "/dev/stdout") or io.is_same_file(path, "/dev/stderr"))
+    and Disk.save_target(path) is :same
 }
 
 // Whether this is the file or the pipe that standard output goes to, by any name. A terminal or

@@ -446,3 +446,27 @@ test "that goes for any bytes, however much of <svg comes first" (
 ) with scenarios {
   expect_only_replaced_if_allowed(route, concat(["<svg"[..overlap], rest]), true)
 }
+
+test "says why a file is in the way" with scenarios {
+  (is_readable, why) = each(
+    (true, "kept.txt, which doesn't begin with <svg"),
+    (false, "a file that can't be read: \"kept.txt\": access is denied"),
+  )
+
+  with_tool(() => {
+    lay_out(:named, lurkers, is_readable)
+    stderr = "after-you: the film would replace {why} (see --out)\n"
+    expect run_command("-o kept.txt") == CommandResult { exit_code: 2, stderr }
+  })
+}
+
+test "a file isn't taken for missing or empty because the disk failed" with scenarios {
+  with_tool(() => {
+    route = each(Route.named, :linked)
+    lay_out(route, lurkers, true)
+    failing_call = each(0..20)
+    main_host().edit_disk(disk => { disk.failing_calls = [failing_call] })
+    expect run_command(route.arguments).exit_code is 1 | 2
+    expect all_files().get("kept.txt") == lurkers.bytes
+  })
+}

@@ -32,7 +32,8 @@ def outcome(held, out, redirection):
 
     # With 2>>, the message follows what the file held. With 2<, it can't be written.
     message = now[len(held) :] if redirection.startswith("2>>") else done.stderr
-    is_told = out.encode() in message and b"--out" in message or redirection.startswith("2<")
+    name = out.replace("/./", "/").encode()  # That's how the runtime spells a path.
+    is_told = name in message and b"--out" in message or redirection.startswith("2<")
     is_whole = now in (held, held + message)
     return "refused" if done.returncode == 2 and not done.stdout and is_told and is_whole else "failed"
 
@@ -63,3 +64,7 @@ for held, code in [(b"", 2), (b"<svg", 0)]:
     kept.write_bytes(held)
     os.truncate(kept, 2**32)
     assert run("kept.txt").returncode == code and kept.stat().st_size == (2**32 if code else len(film))
+
+# Runs that save one film at once never take each other's work for something else.
+runs = [subprocess.Popen([PROGRAM, "-o", "shared.svg"], stdout=subprocess.DEVNULL) for _ in range(16)]
+assert [it.wait() for it in runs] == [0] * 16 and Path("shared.svg").read_bytes() == film
