@@ -126,6 +126,11 @@ These hold for every seed, and whatever broods are entered.
 other's and the built-in ones', ignoring case. The rest is only tested: which files are accepted, that
 the broods and rules that play are those in the file, and that a refused file saves no film.
 
+**The file that the film replaces.** The command saves at most one file. If an ordinary file is already
+there, it's only replaced if it was empty or began with `<svg` when it was looked at, just before the
+save. That leaves out a path that's taken for a link to standard output or error. Telling those from
+other links is only tested.
+
 **The reason for an entered brood's rush** fits the counts and footsteps that it's worked out from. It's
 never footsteps after a silent turn, a survivor when there's none, or the last minute before the last
 turn. That the film works it out from the right turn, and that the brood's rule asked for it, is only
@@ -144,8 +149,8 @@ that the cards' words are true. They only rule out a panic while the matches are
   follow from the birds' appetite.
 - Reading a file of broods, each of its limits and each message. That the film never replaces that
   file, by any name or link. The order in which entered broods' matches are listed.
-- That the film only replaces a file that's empty or begins with `<svg`, by any name or link, and still
-  goes down a pipe or after `>>`. A file that can't be read is only tried on a simulated disk.
+- That the film does replace an empty file or an SVG, and goes down a pipe or after `>>`. The message
+  and the exit code for a file that's in the way. One that can't be read is only tried on a simulated disk.
 - The words of the `Filmed:` line, and that the film names FIRST first. The message and the exit code
   for a `--film` that's refused, and that no standings are printed.
 - That the printed text and the saved file are those of the seed's tournament, and that both arrive

@@ -58,6 +58,13 @@ fn main() -> u8 {
     last cli.read<Options> returned given and (given.film is none or film_choice.find returned _)
   }
 
+  // The film is all that's written, and only to a path that has passed its check.
+  claim never uses files except [files.read, io.save_or_print]
+  claim io.save_or_print.calls.size <= 1
+  claim before io.save_or_print(out, _) {
+    last check_replaceable(checked) returned _ and out == checked
+  }
+
   options = cli.read<Options>("after-you") catch e { return cli.report(e) }
   path: Path = options.out?.path() else "standoff.svg"
   entrants = read_entrants(options.broods, path) catch e {
@@ -125,6 +132,17 @@ FileInTheWay is Shown {
 
 // Fails if the film would replace a file that it may not, or if the path can't be looked at.
 fn check_replaceable(path: Path) {
+  // An ordinary file only passes if it's empty or begins with <svg, or if it stands for a stream.
+  claim never uses files except [files.read]
+  claim every contents: List<u8> {
+    if succeeds and io.holds(path.display(), contents) {
+      contents.is_empty()
+        or contents.starts_with("<svg")
+        or (last io.stat(path) returned found and found?.kind != :file)
+        or is_link_to_stream(path) returned true
+    }
+  }
+
   if io.stat(path)?.kind != :file or is_link_to_stream(path) { return }
 
   var start: [u8; 4] = [0; 4]
