@@ -470,3 +470,15 @@ test "a file isn't taken for missing or empty because the disk failed" with scen
     expect all_files().get("kept.txt") == lurkers.bytes
   })
 }
+
+test "a second -b doesn't drop the first file's broods, or let the film replace them"
+    with scenarios {
+  with_tool(() => {
+    write_file("a.txt", "brood Larks: up early\nsend all\n")
+    write_file("b.txt", "brood Owls: up late\nsend all if turn = 12\n")
+    before = all_files()
+    run = run_command(each("--broods a.txt --broods b.txt", "-b a.txt -b b.txt --out a.txt"))
+    expect run.exit_code == 2 and run.stdout == "" and run.stderr.contains("--broods")
+    expect all_files() == before
+  })
+}
