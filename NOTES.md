@@ -22,6 +22,7 @@
     is saved. The film never replaces that file.
 11. `--film` adds one last line to the text, and changes no other.
 12. The film never replaces a file that has something in it and doesn't begin with `<svg`.
+13. No option is dropped without a word.
 
 ## Other rules that a user would notice
 - Every brood waits through the first two turns, so "Still nobody moved." is true of every film.

@@ -12,6 +12,7 @@ film: an animated SVG of a minute or two, which loops in a web browser. The film
 
 The same seed always gives the same standings and film. The default is 17. If the film goes where
 standard output does, as with `--out /dev/stdout | gzip`, the standings are printed to standard error.
+An option that's given more than once is refused, in its short or long form, even with the same value.
 
 The film replaces an ordinary file only if that file is empty or begins with `<svg`. Any other, or one
 that can't be read, is refused. This goes for standoff.svg too, and through links. **An SVG that isn't a
@@ -149,6 +150,7 @@ that the cards' words are true. They only rule out a panic while the matches are
   follow from the birds' appetite.
 - Reading a file of broods, each of its limits and each message. That the film never replaces that
   file, by any name or link. The order in which entered broods' matches are listed.
+- That a repeated option is refused.
 - That the film does replace an empty file or an SVG, and goes down a pipe or after `>>`. The message
   and the exit code for a file that's in the way. One that can't be read is only tried on a simulated disk.
 - The words of the `Filmed:` line, and that the film names FIRST first. The message and the exit code

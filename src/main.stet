@@ -65,7 +65,7 @@ fn main() -> u8 {
     last check_replaceable(checked) returned _ and out == checked
   }
 
-  options = cli.read<Options>("after-you") catch e { return cli.report(e) }
+  options = cli.read<Options>("after-you", reject_repeats: true) catch e { return cli.report(e) }
   path: Path = options.out?.path() else "standoff.svg"
   entrants = read_entrants(options.broods, path) catch e {
     return io.report(2, "after-you: the broods weren't entered: {e}")

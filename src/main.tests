@@ -482,3 +482,22 @@ test "a second -b doesn't drop the first file's broods, or let the film replace 
     expect all_files() == before
   })
 }
+
+test "refuses any option that's given twice, in any forms, even with the same value"
+    with scenarios {
+  (short, long, value) = each(
+    ("-s", "--seed", "6"),
+    ("-b", "--broods", "broods.txt"),
+    ("-f", "--film", "Scouts,Echoes"),
+    ("-o", "--out", "film.svg"),
+  )
+
+  forms = ["{short} {value}", "{short}{value}", "{long} {value}", "{long}={value}"]
+  with_tool(() => {
+    write_file("broods.txt", lurkers)
+    before = all_files()
+    stderr = "after-you: {long} was given twice (see --help)\n"
+    expect run_command("{each(forms)} {each(forms)}") == CommandResult { exit_code: 2, stderr }
+    expect all_files() == before
+  })
+}
