@@ -3,6 +3,7 @@ import file_details
 import system { Disk, Fs }
 import unix { FileControl, FileInfo }
 import server/scenarios { CommandResult, main_host, read_file, run_command, write_file }
+import ./projector { Projector }
 
 fn with_tool(scene: fn()) { scenarios.run(main, autostart: false, scene) }
 
@@ -499,5 +500,35 @@ test "refuses any option that's given twice, in any forms, even with the same va
     stderr = "after-you: {long} was given twice (see --help)\n"
     expect run_command("{each(forms)} {each(forms)}") == CommandResult { exit_code: 2, stderr }
     expect all_files() == before
+  })
+}
+
+test "the film doesn't state that the Gentlefolk wait, on a night when they go first"
+    with scenarios {
+  stdout = """
+    28 matches. The birds had room for 22 cicadas in each, but nobody was told.
+
+    Brood       Points  Won  Drawn  Lost  Safe  Eaten  Buried  Their rule
+    Bluffers       669    6      0     1   235     45       0  feint, and wait for somebody to believe it
+    Skeptics       652    4      0     3   212     68       0  hear a rush, and send someone to check
+    Stragglers     642    7      0     0   251     29       0  hold until the last minute
+    Echoes         610    3      0     4   165    115       0  rush when the other side rushes
+    Scouts         559    3      0     4   214     66       0  send up a few, and follow if any live
+    Hotheads       546    0      0     7   126    154       0  all go early, whatever they hear
+    Commuters      452    2      0     5   163    117       0  leave in even batches until dawn
+    Gentlefolk     354    3      0     4   138     22     120  wait until the others have all gone
+
+    Closest match: Bluffers 86, Skeptics 84.
+    Filmed: Bluffers 92, Gentlefolk 78.
+
+    """
+
+  with_tool(() => {
+    write_file("old.svg", "<svg xmlns=\"http://www.w3.org/2000/svg\"></svg>\n")
+    expect run_command("--seed 6 --film Bluffers,Gentlefolk --out old.svg")
+      == CommandResult { stdout }
+    screen = Projector(read_file("old.svg") else panic("no film"))
+    expect screen.texts_of("card-1").last_items(2)
+      == ["The Gentlefolk, in top hats, say:", "“wait until the others have all gone”"]
   })
 }
