@@ -82,9 +82,11 @@ fn against(rival: Strategy, rules: Str, appetite: Int = 20) -> Match {
   match_between(:entered(enter("Owls", rules)), built_in(rival), appetite)
 }
 
-test "an entered motto is only quoted" {
-  introductions = "The Owls, in bowlers, say: / “trust us” / The Echoes, in top hats, rush when"
-  expect tells(against(:echoes, ""), "The Owls / and the Echoes / {introductions}")
+test "each brood's motto is quoted under its own name" {
+  strategy = each(Strategy.all)
+  owls = "The Owls, in bowlers, say: / “trust us”"
+  rival = "The {strategy.title}, in top hats, say: / “{strategy.motto}”"
+  expect tells(against(strategy, ""), "The Owls / and the {strategy.title} / {owls} / {rival} | ")
 }
 
 // The Scouts send 4 in each turn from the fourth on, and the Hotheads all go in the fourth.
@@ -224,11 +226,9 @@ fn true_lines(played: Match, shown: Int) -> List<Text> {
   lines + Side.all.flat_map(side => true_of_next_move(played, shown, side))
 }
 
+// All that's true of a motto in every match is that its brood says it.
 fn true_introduction(player: Player, hats: Str) -> List<Text> {
-  match player {
-    :built_in(it) => ["The {it.strategy.title}, in {hats}, {it.strategy.motto}."]
-    :entered(it) => ["The {it.name}, in {hats}, say:", "“{it.motto}”"]
-  }
+  ["The {player.title()}, in {hats}, say:", "“{player.motto()}”"]
 }
 
 fn true_of_next_move(played: Match, turn: Int, side: Side) -> List<Text> {
