@@ -40,8 +40,8 @@
 - A card only puts a built-in brood's rush down to footsteps if they're enough to send it out.
 - A card gives a reason for an entered brood's rush only if the rule that it followed needed it: the
   last turn, a survivor, or the footsteps of the turn before. Otherwise they just "ran for it".
-- In the film, an entered motto is in quotation marks, and any emoji in it is gray. Words too wide for
-  their place are set smaller.
+- In the film, every motto is in quotation marks, on a line to itself, and any emoji in it is gray.
+  Words too wide for their place are set smaller.
 - A motto's characters are Unicode code points. Tabs, control characters, invisible formatting marks
   and unassigned code points aren't printable.
 - A run of spaces inside a motto counts as one, both in what's shown and toward the 50 characters.

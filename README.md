@@ -167,6 +167,7 @@ that the cards' words are true. They only rule out a panic while the matches are
     birds only sit back once they're full
   - the close-ups, the sunrise, and that a card covers the picture
 - That every line of every title card is true of the record, including the reason it gives for a rush.
+  A motto is only quoted, since a match may not bear it out.
 - That names and mottoes appear as typed, and that wide ones are set smaller. Whether they then fit
   was measured by hand, in Chromium with two fonts.
 - That the file is well formed and all gray, by a Python 3 script.

@@ -61,13 +61,9 @@ fn cast_card(played: Match) -> Shot {
   })
 }
 
-// An entered motto may be a lie, so it's only quoted. It may be long, so it gets a line to itself.
+// A match may belie a motto, so it's only quoted. It may be long, so it gets a line to itself.
 fn introduce(player: Player, side: Side) -> List<Text> {
-  who = "The {player.title()}, in {hats(side)},"
-  match player {
-    :built_in(_) => ["{who} {player.motto()}."]
-    :entered(_) => ["{who} say:", "“{player.motto()}”"]
-  }
+  ["The {player.title()}, in {hats(side)}, say:", "“{player.motto()}”"]
 }
 
 fn card_before(played: Match, turn: Turn) -> Card? {

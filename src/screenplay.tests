@@ -19,7 +19,7 @@ fn tells(played: Match, lines: Str) -> Bool { synopsis(played).join(" | ").conta
 test "a bluff that works" {
   expect synopsis(match_of(:bluffers, :echoes)).join("\n") == """
     After You, / After Seventeen Years / A standoff in one reel
-    The Bluffers / and the Echoes / The Bluffers, in bowlers, feint, and wait for somebody to believe it. / The Echoes, in top hats, rush when the other side rushes.
+    The Bluffers / and the Echoes / The Bluffers, in bowlers, say: / “feint, and wait for somebody to believe it” / The Echoes, in top hats, say: / “rush when the other side rushes”
     crowds
     Each of them thought, “After you.”
     0
