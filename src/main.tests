@@ -299,35 +299,35 @@ test "refuses a file that's also where the film would go" with scenarios {
   expect_refused(arguments, lurkers, "their file is also where the film would go (see --out)")
 }
 
+const standings_with_copycats = """
+  36 matches. The birds had room for 22 cicadas in each, but nobody was told.
+
+  Brood       Points  Won  Drawn  Lost  Safe  Eaten  Buried  Their rule
+  Bluffers       775    7      0     1   296     24       0  feint, and wait for somebody to believe it
+  Skeptics       745    4      0     4   229     91       0  hear a rush, and send someone to check
+  Stragglers     735    8      0     0   276     44       0  hold until the last minute
+  Echoes         728    3      0     5   202    118       0  rush when the other side rushes
+  Hotheads       679    2      0     6   166    154       0  all go early, whatever they hear
+  Scouts         528    3      0     5   189    131       0  send up a few, and follow if any live
+  Commuters      500    2      0     6   156    164       0  leave in even batches until dawn
+  Gentlefolk     354    3      1     4   138     22     160  wait until the others have all gone
+  Copycats       354    3      1     4   138     22     160  go when they go
+
+  Copycats 0, Scouts 78
+  Copycats 92, Echoes 78
+  Copycats 78, Bluffers 92
+  Copycats 0, Stragglers 78
+  Copycats 92, Hotheads 78
+  Copycats 0, Commuters 78
+  Copycats 92, Skeptics 78
+  Copycats 0, Gentlefolk 0
+
+  Closest match with an entered brood: Copycats 0, Gentlefolk 0.
+
+  """
+
 test "films the match that's asked for, in place of a draw in which nobody moves" with scenarios {
-  printed = """
-    36 matches. The birds had room for 22 cicadas in each, but nobody was told.
-
-    Brood       Points  Won  Drawn  Lost  Safe  Eaten  Buried  Their rule
-    Bluffers       775    7      0     1   296     24       0  feint, and wait for somebody to believe it
-    Skeptics       745    4      0     4   229     91       0  hear a rush, and send someone to check
-    Stragglers     735    8      0     0   276     44       0  hold until the last minute
-    Echoes         728    3      0     5   202    118       0  rush when the other side rushes
-    Hotheads       679    2      0     6   166    154       0  all go early, whatever they hear
-    Scouts         528    3      0     5   189    131       0  send up a few, and follow if any live
-    Commuters      500    2      0     6   156    164       0  leave in even batches until dawn
-    Gentlefolk     354    3      1     4   138     22     160  wait until the others have all gone
-    Copycats       354    3      1     4   138     22     160  go when they go
-
-    Copycats 0, Scouts 78
-    Copycats 92, Echoes 78
-    Copycats 78, Bluffers 92
-    Copycats 0, Stragglers 78
-    Copycats 92, Hotheads 78
-    Copycats 0, Commuters 78
-    Copycats 92, Skeptics 78
-    Copycats 0, Gentlefolk 0
-
-    Closest match with an entered brood: Copycats 0, Gentlefolk 0.
-    Filmed: Copycats 78, Bluffers 92.
-
-    """
-
+  printed = standings_with_copycats + "Filmed: Copycats 78, Bluffers 92.\n"
   copycats = "brood Copycats: go when they go\nsend all if heard > 11\n"
   expect_printed("--seed 1 --broods broods.txt --film Copycats,Bluffers", copycats, printed)
 }
@@ -531,4 +531,15 @@ test "the film doesn't state that the Gentlefolk wait, on a night when they go f
     expect screen.texts_of("card-1").last_items(2)
       == ["The Gentlefolk, in top hats, say:", "“wait until the others have all gone”"]
   })
+}
+
+test "a rule isn't lost in a comment that ends with a carriage return" with scenarios {
+  copycats = "brood Copycats: go when they go\n# follow a rush\rsend all if heard > 11\r"
+  expect_printed("--seed 1 --broods broods.txt", copycats, standings_with_copycats)
+}
+
+test "a bad line's number counts each kind of line end once" with scenarios {
+  broods = "# mine\rbrood Larks: up early\r\n\rsend 3 if turn = 3\nsend 41\r"
+  why = "line 5: send and feint need a number from 1 to 40, or all"
+  expect_refused("--broods broods.txt", broods, why)
 }
