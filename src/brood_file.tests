@@ -55,6 +55,46 @@ test "any rules that are written out read back the same" (rules: Rules) {
   expect parse(file) == [Entrant { name: "Larks", motto: "up early", rules }]
 }
 
+table LineEnd | text: Str {
+  lf          | "\n"
+  cr          | "\r"
+  cr_lf       | "\r\n"
+}
+
+type Line = blank | comment | rule(Amount) | bad
+
+// There's room for them all to be rules.
+type Lines = List<(LineEnd, Line)> where it.size <= 20
+
+test "however the lines end, each rule is entered, or else the first bad line is given by number" (
+  lines: Lines,
+  last_end: LineEnd?,
+) {
+  var file = "brood Larks: up early", rules = List<Rule>()
+  for (end, line) in lines {
+    // A CR and then a LF would be one line end, so a blank line between them needs a space in it.
+    if end is :lf and file.ends_with("\r") { file.add(" ") }
+
+    file.add(end.text)
+    match line {
+      :blank => {}
+      :comment => file.add("# send 1")
+      :bad => file.add("send 41")
+      :rule(amount) => {
+        file.add("send {amount}")
+        rules.push(Rule { action: :send(amount) })
+      }
+    }
+  }
+
+  file.add(last_end?.text else "")
+  if lines.find_where(((_, line)) => line is :bad) is some(at) {
+    expect parse(file) fails Refusal.bad_line(at + 2, :bad_amount)
+  } else {
+    expect parse(file) == [Entrant { name: "Larks", motto: "up early", rules }]
+  }
+}
+
 fn expect_refused(problem: Problem, lines: List<Text>) {
   for line in lines {
     file = "# A comment counts as a line.\r\nbrood Larks: up early\n\n{line}\nnonsense"
