@@ -22,7 +22,8 @@
     is saved. The film never replaces that file.
 11. `--film` adds one last line to the text, and changes no other.
 12. The film never replaces a file that has something in it and doesn't begin with `<svg`.
-13. No option is dropped without a word.
+13. No option, and no line of the file of broods, is dropped without a word, except blank lines and
+    comments.
 
 ## Other rules that a user would notice
 - Every brood waits through the first two turns, so "Still nobody moved." is true of every film.

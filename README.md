@@ -45,7 +45,8 @@ broods.txt, and run `tmp/main --seed 6 --broods broods.txt`:
       feint 20 if turn = 3
       send all if turn = 6
 
-- The file is UTF-8. Extra spaces and Windows line ends don't matter.
+- The file is UTF-8, and extra spaces don't matter. A line ends at a line feed, a carriage return, or a
+  carriage return and then a line feed, which count as one. A file may mix them.
 - A name is 1 to 12 ASCII letters, and differs from every other brood's, ignoring case. The motto is 1
   to 50 printable characters. Up to 20 rules follow, one a line.
 - A rule is `wait`, `send N` or `feint N`, where N is 1 to 40 or `all`. It may go on with `if` and
@@ -148,8 +149,9 @@ that the cards' words are true. They only rule out a panic while the matches are
 - That each strategy does what its rule says, by examples and against a plain model. That neither
   side tends to reach the tree first when both come out together, and that a brood's habits don't
   follow from the birds' appetite.
-- Reading a file of broods, each of its limits and each message. That the film never replaces that
-  file, by any name or link. The order in which entered broods' matches are listed.
+- Reading a file of broods, each of its limits and each message, and that no rule is lost however the
+  lines end. That the film never replaces that file, by any name or link. The order in which entered
+  broods' matches are listed.
 - That a repeated option is refused.
 - That the film does replace an empty file or an SVG, and goes down a pipe or after `>>`. The message
   and the exit code for a file that's in the way. One that can't be read is only tried on a simulated disk.

@@ -37,9 +37,13 @@ pub Refusal is Shown {
 pub fn parse(file: [u8]) -> List<Entrant> {
   claim if succeeds { 1 <= result.size <= 8 and have_own_names(result) }
 
-  var entrants = List<Entrant>()
-  for index, line in (file.strip_prefix("\u{feff}") else file).split('\n').list() {
-    add_line(edit entrants, line.trim()) catch problem { fail Refusal.bad_line(index + 1, problem) }
+  // A line ends at LF, at CR, or at CR LF, which counts as one.
+  var entrants = List<Entrant>(), number = 0
+  for part in (file.strip_prefix("\u{feff}") else file).split('\n') {
+    for line in (part.strip_suffix("\r") else part).split('\r') {
+      number += 1
+      add_line(edit entrants, line.trim()) catch problem { fail Refusal.bad_line(number, problem) }
+    }
   }
 
   if entrants.is_empty() { fail Refusal.no_brood }
@@ -84,7 +88,7 @@ fn parse_heading(text: Str) -> Entrant {
   (before, some(after)) = text.cut(':') else fail Problem.no_colon
   name = Name.of(before.trim()) else fail Problem.bad_name
 
-  // This splits at spaces alone, so that a tab or a carriage return stays in and is refused.
+  // This splits at spaces alone, so that a tab stays in and is refused.
   words = after.trim().split(' ').filter(word => not word.is_empty())
   motto = Motto.of(words.join(" ")) else fail Problem.bad_motto
   Entrant { name, motto }

@@ -107,9 +107,11 @@ test "says what's wrong with a heading, and on which line" {
   expect_refused(:bad_name, ["brood : x", "brood Night Owls: x", "brood B2: x", "brood Zoë: x"])
   expect_refused(:name_taken, ["brood LARKS: x", "brood scouts: x", "brood Gentlefolk: x"])
   expect_refused(:bad_motto, ["brood Owls:", "brood Owls:   \r"])
-  for char in ["\t", "\r", "\u{0}", "\u{1b}", "\u{7f}", "\u{85}", "\u{202e}", "\u{ffff}"] {
+  for char in ["\t", "\u{0}", "\u{1b}", "\u{7f}", "\u{85}", "\u{202e}", "\u{ffff}"] {
     expect_refused(:bad_motto, ["brood Owls: a{char}b"])
   }
+
+  expect parse("brood Owls: a\rb") fails Refusal.bad_line(2, :unknown_start)
 }
 
 test "says what's wrong with a rule, and on which line" {
