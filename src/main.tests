@@ -543,3 +543,13 @@ test "a bad line's number counts each kind of line end once" with scenarios {
   why = "line 5: send and feint need a number from 1 to 40, or all"
   expect_refused("--broods broods.txt", broods, why)
 }
+
+test "no footsteps are shown over the Scouts' burrow at 5:30, when they've all left"
+    with scenarios {
+  with_tool(() => {
+    write_file("standoff.svg", "")
+    expect run_command("") == CommandResult { stdout: standings_for_17 }
+    screen = Projector(read_file("standoff.svg") else panic("no film"))
+    expect screen.texts_of("left-hears-11") == []
+  })
+}
