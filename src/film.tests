@@ -87,14 +87,15 @@ fn expect_shown_as_played(played: Match) {
       expect_board_matches_picture(screen, side, end)
       expect reading(screen, "{side}-points", end) == "{round.after.points.of(side)}"
 
-      // As many cicadas stir as made footsteps, and the other side is shown hearing them.
+      // As many cicadas stir as made footsteps, and the other side hears them if any were buried.
       footsteps = round.moves.of(side).footsteps()
       stirred = List.filled_by(40, seat => screen.changes("{side}-{seat}", start, end))
       expect stirred.count(it => it) == footsteps
 
       caption = "{side.other()}-hears-{turn}"
-      expect screen.has(caption) == (footsteps > 0)
-      if footsteps > 0 {
+      is_heard = footsteps > 0 and recorded(played.rounds[..turn], side.other()).has(:buried)
+      expect screen.has(caption) == is_heard
+      if is_heard {
         expect screen.texts_of(caption)[0].starts_with("((( {footsteps} footstep")
         expect screen.changes(caption, start, end) and not screen.shows(caption, end)
       }

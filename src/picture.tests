@@ -150,14 +150,20 @@ test "footsteps are shown over the brood that hears them, in the turn that they'
       }
     }
 
+    // Only those who could be seen in their burrow as the turn began can hear anything.
+    buried = viewer.frame(start).drawings.filter(it => it.label == "cicada" and it.y > ground)
     moves = played.rounds[turn].moves
-    expect seen.size == Side.all.count(side => moves.of(side) is not :wait)
+    var captions = 0
     for (maker, listener) in [(moves.left, Side.right), (moves.right, Side.left)] {
       (:send(count) | :feint(count)) = maker else continue
+      if not buried.any(cicada => is_on(listener, cicada)) { continue }
+
       caption = "((( {count} {if count == 1 { "footstep" } else { "footsteps" }} overhead )))"
       expect seen.any(words => words.label == caption and is_over_burrow(listener, words))
+      captions += 1
     }
 
+    expect seen.size == captions
     start = end
   }
 }
