@@ -56,4 +56,6 @@
 - `<svg` has to be a file's first four bytes, so one that begins with `<?xml` or a space is refused.
 - A link to the file that standard output or error is writing to stands for that stream, so after `>>`
   the film is added. That file's own name doesn't, so `--out notes.txt >> notes.txt` is refused.
+- Footsteps get no caption over a brood that had nobody buried when the turn began. One whose last
+  cicadas leave in that turn still gets it.
 - The film hurries through still turns, but leaves none out.

@@ -164,7 +164,8 @@ that the cards' words are true. They only rule out a panic while the matches are
   visible in a frame, and where, and check:
   - that each name is beside its own counts, and each brood wears the hats that its card says
   - that the tags on the branches add up to the points
-  - that footsteps are shown over the brood that hears them
+  - that footsteps are shown over the brood that hears them, unless it had nobody buried when the turn
+    began
   - that cicadas reach the tree in order, that a bird stoops for each one that's eaten, and that the
     birds only sit back once they're full
   - the close-ups, the sunrise, and that a card covers the picture

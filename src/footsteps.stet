@@ -14,7 +14,10 @@ pub fn Footsteps.new() -> Footsteps { Footsteps {} }
 pub fn Footsteps.hear(edit self, round: Round, turn: Int, start: Int, end: Int) {
   for listener in Side.all {
     count = round.moves.of(listener.other()).footsteps()
-    if count == 0 { continue }
+
+    // Those who leave in this turn were still there to hear it.
+    audience = round.after.broods.of(listener).buried + round.moves.of(listener).sent()
+    if count == 0 or audience == 0 { continue }
 
     var opacity = Track(0.0)
     opacity.glide(start, 200, 1.0)
