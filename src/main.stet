@@ -79,7 +79,7 @@ fn main() -> u8 {
 
   check_replaceable(path) catch e {
     return match e {
-      FileInTheWay(refusal) => io.report(2, "after-you: {refusal}")
+      Irreplaceable(refusal) => io.report(2, "after-you: {refusal}")
       io.Error(cause) => io.report(1, "after-you: the film wasn't saved: {cause}")
     }
   }
@@ -119,9 +119,9 @@ fn read_entrants(file: cli.File?, film_path: Path) -> List<Entrant> {
   brood_file.parse(io.read(path))
 }
 
-type FileInTheWay = not_svg(Text) | unreadable(io.Error)
+type Irreplaceable = not_svg(Text) | unreadable(io.Error)
 
-FileInTheWay is Shown {
+Irreplaceable is Shown {
   fn text(self) -> LogLine {
     match self {
       :not_svg(name) => "the film would replace {name}, which doesn't begin with <svg (see --out)"
@@ -146,8 +146,8 @@ fn check_replaceable(path: Path) {
   if io.stat(path)?.kind != :file or is_link_to_stream(path) { return }
 
   var start: [u8; 4] = [0; 4]
-  size = io.open(path).read_at(0, edit start) catch e { fail FileInTheWay.unreadable(e) }
-  if size > 0 and start[..size] != "<svg".bytes { fail FileInTheWay.not_svg(path.display()) }
+  size = io.open(path).read_at(0, edit start) catch e { fail Irreplaceable.unreadable(e) }
+  if size > 0 and start[..size] != "<svg".bytes { fail Irreplaceable.not_svg(path.display()) }
 }
 
 // Whether this is a link to the file that standard output or error is writing to, as /dev/stdout is

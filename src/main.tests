@@ -368,10 +368,11 @@ test "refuses a bad --film, prints no standings and leaves an earlier film alone
   )
 
   with_tool(() => {
-    write_file("standoff.svg", "an earlier film")
+    earlier = each("<svg>an earlier film</svg>", "something that it may not replace")
+    write_file("standoff.svg", earlier)
     stderr = "after-you: --film {why}\n"
     expect run_command("{each("--film", "-f")} {value}") == CommandResult { exit_code: 2, stderr }
-    expect read_file("standoff.svg") == "an earlier film"
+    expect read_file("standoff.svg") == earlier
   })
 }
 
@@ -388,11 +389,11 @@ test "-o typed for -b doesn't cost the file of broods" with scenarios {
     expect read_file("broods.txt") == lurkers
     expect run.exit_code == 2 and run.stdout == ""
     expect run.stderr.contains("broods.txt") and run.stderr.contains("--out")
+    expect run_command("--seed 6 -b broods.txt") == CommandResult { stdout: standings_with_lurkers }
   })
 }
 
-// The ways for the film to reach a file: the arguments, the name that they give, and the file's
-// own.
+// The ways for the film to reach a file. `given` is the name that leads to it.
 table Route       | arguments: Str     | given: Str     | file: Str {
   by_default      | ""                 | "standoff.svg" | "standoff.svg"
   named           | "-o kept.txt"      | "kept.txt"     | "kept.txt"
