@@ -187,4 +187,5 @@ In src/, `brood`, `field`, `standoff` and `tournament` play the game. A `player`
 `strategy`, or is an `entrant` that `brood_file` has read. `rules` says what a true record of a match
 is, and `fair_play` proves what can't happen in one. `screenplay` turns the record into shots and
 cards, and `film` shoots them, with a module for each layer of the picture. The fixed drawings are in
-src/art/. The film's tests watch it through `projector` and `viewer`.
+src/art/. `destination` decides where the film may go, and saves it. The film's tests watch it through
+`projector` and `viewer`.

@@ -1,8 +1,8 @@
 // after-you [--seed N] [--broods FILE] [--film FIRST,SECOND] [--out FILE]
 import cli
 import io
-import system { Disk }
 import ./brood_file
+import ./destination
 import ./entrant { Entrant }
 import ./film
 import ./film_choice
@@ -58,16 +58,24 @@ fn main() -> u8 {
     last cli.read<Options> returned given and (given.film is none or film_choice.find returned _)
   }
 
-  // The film is all that's written, and only to a path that has passed its check.
+  // The film is all that's written, and only to a path that has passed both of its checks.
   claim never uses files except [files.read, io.save_or_print]
   claim io.save_or_print.calls.size <= 1
   claim before io.save_or_print(out, _) {
-    last check_replaceable(checked) returned _ and out == checked
+    last destination.check_replaceable(checked) returned _ and out == checked
+  }
+
+  claim before io.save_or_print(out, _) {
+    last destination.check_spares_broods(checked, _) returned _ and out == checked
   }
 
   options = cli.read<Options>("after-you", reject_repeats: true) catch e { return cli.report(e) }
-  path: Path = options.out?.path() else "standoff.svg"
-  entrants = read_entrants(options.broods, path) catch e {
+  film_path: Path = options.out?.path() else "standoff.svg"
+  broods_path = options.broods?.path()
+  entrants = {
+    destination.check_spares_broods(film_path, broods_path)
+    read_entrants(broods_path)
+  } catch e {
     return io.report(2, "after-you: the broods weren't entered: {e}")
   }
 
@@ -77,91 +85,34 @@ fn main() -> u8 {
     return io.report(2, "after-you: {e}")
   }
 
-  check_replaceable(path) catch e {
+  // This has to be asked before the save, which replaces the file.
+  does_film_take_stdout = destination.takes_stdout(film_path)
+
+  // The film is saved first, so that a reader who stops early, as `head` does, can't lose it.
+  destination.save(film_path, () => film.make(chosen else closest)) catch e {
     return match e {
-      Irreplaceable(refusal) => io.report(2, "after-you: {refusal}")
+      destination.Refusal(refusal) => io.report(2, "after-you: {refusal}")
       io.Error(cause) => io.report(1, "after-you: the film wasn't saved: {cause}")
     }
   }
 
-  // This has to be asked before the save, which replaces the file.
-  does_film_take_stdout = takes_stdout(path)
-
-  // The film is saved first, so that a reader who stops early, as `head` does, can't lose it.
-  io.save_or_print(path, add => add(film.make(chosen else closest))) catch e {
-    return io.report(1, "after-you: the film wasn't saved: {e}")
-  }
-
-  standings = report.describe(results, closest, chosen)
-  if does_film_take_stdout {
-    io.print_error(standings.trim_end())
-    return 0
-  }
-
-  io.with_stdout(add => add(standings)) catch e {
+  print(report.describe(results, closest, chosen), does_film_take_stdout) catch e {
     return io.report(1, "after-you: the standings are incomplete: {e}")
   }
 
   0
 }
 
-type FilmInTheWay {}
-
-FilmInTheWay is Shown {
-  fn text(self) -> LogLine { "their file is also where the film would go (see --out)" }
-}
-
-fn read_entrants(file: cli.File?, film_path: Path) -> List<Entrant> {
-  path = file?.path() else return []
-
-  // If either path can't be looked at, it's for the read or the save to say why.
-  if (io.is_same_file(path, film_path) catch _ { false }) { fail FilmInTheWay {} }
+fn read_entrants(file: Path?) -> List<Entrant> {
+  path = file else return []
   brood_file.parse(io.read(path))
 }
 
-type Irreplaceable = not_svg(Text) | unreadable(io.Error)
-
-Irreplaceable is Shown {
-  fn text(self) -> LogLine {
-    match self {
-      :not_svg(name) => "the film would replace {name}, which doesn't begin with <svg (see --out)"
-      :unreadable(cause) => "the film would replace a file that can't be read: {cause} (see --out)"
-    }
+// The text goes to standard error if it would otherwise end up in the film.
+fn print(text: Str, does_film_take_stdout: Bool) {
+  if does_film_take_stdout {
+    io.print_error(text.trim_end())
+  } else {
+    io.with_stdout(add => add(text))
   }
-}
-
-// Fails if the film would replace a file that it may not, or if the path can't be looked at.
-fn check_replaceable(path: Path) {
-  // An ordinary file only passes if it's empty or begins with <svg, or if it stands for a stream.
-  claim never uses files except [files.read]
-  claim every contents: List<u8> {
-    if succeeds and io.holds(path.display(), contents) {
-      contents.is_empty()
-        or contents.starts_with("<svg")
-        or (last io.stat(path) returned found and found?.kind != :file)
-        or is_link_to_stream(path) returned true
-    }
-  }
-
-  if io.stat(path)?.kind != :file or is_link_to_stream(path) { return }
-
-  var start: [u8; 4] = [0; 4]
-  size = io.open(path).read_at(0, edit start) catch e { fail Irreplaceable.unreadable(e) }
-  if size > 0 and start[..size] != "<svg".bytes { fail Irreplaceable.not_svg(path.display()) }
-}
-
-// Whether this is a link to the file that standard output or error is writing to, as /dev/stdout is
-// after `>> file`. A save writes to that stream, and replaces nothing.
-fn is_link_to_stream(path: Path) -> Bool {
-  // Neither of the last two tests will do alone. A stream may have the file open only to read, and
-  // `:same`, for a link that a save wouldn't follow, is also the answer if the disk fails.
-  io.stat_no_follow(path)?.kind == :link
-    and (io.is_same_file(path, "/dev/stdout") or io.is_same_file(path, "/dev/stderr"))
-    and Disk.save_target(path) is :same
-}
-
-// Whether this is the file or the pipe that standard output goes to, by any name. A terminal or
-// /dev/null can be shared. If the path can't be looked at, it's for the save to say why.
-fn takes_stdout(path: Path) -> Bool {
-  (io.is_same_file(path, "/dev/stdout") and io.stat(path)?.kind != :char_device) catch _ { false }
 }
