@@ -7,6 +7,17 @@ import ./projector { Projector }
 
 fn with_tool(scene: fn()) { scenarios.run(main, autostart: false, scene) }
 
+fn all_files() -> Map<Text, List<u8>> { main_host().edit_disk(disk => disk.files) }
+
+// The command gives just this message, prints no standings, and makes or changes no file.
+fn expect_stopped(arguments: Str, exit_code: Int, why: Str) {
+  before = all_files()
+  expect run_command(arguments) == CommandResult { exit_code, stderr: "after-you: {why}\n" }
+  expect all_files() == before
+}
+
+fn expect_refused(arguments: Str, why: Str) { expect_stopped(arguments, 2, why) }
+
 const standings_for_17 = """
   28 matches. The birds had room for 21 cicadas in each, but nobody was told.
 
@@ -33,12 +44,7 @@ test "prints the standings, which the seed decides" with scenarios {
 }
 
 test "refuses a seed that isn't a number" with scenarios {
-  with_tool(() => {
-    expect run_command("--seed x") == CommandResult {
-      exit_code: 2,
-      stderr: "after-you: --seed has to be an integer (see --help)\n",
-    }
-  })
+  with_tool(() => expect_refused("--seed x", "--seed has to be an integer (see --help)"))
 }
 
 test "saves the closest match as a film" with scenarios {
@@ -51,12 +57,8 @@ test "saves the closest match as a film" with scenarios {
 }
 
 test "says so when the film can't be saved" with scenarios {
-  with_tool(() => {
-    expect run_command("--out nowhere/film.svg") == CommandResult {
-      exit_code: 1,
-      stderr: "after-you: the film wasn't saved: \"nowhere/film.svg\": no such file or folder\n",
-    }
-  })
+  why = "the film wasn't saved: \"nowhere/film.svg\": no such file or folder"
+  with_tool(() => expect_stopped("--out nowhere/film.svg", 1, why))
 }
 
 // A row of the standings, as its words.
@@ -256,13 +258,12 @@ test "enters a brood with the longest name, from an untidy Windows file" with sc
   expect_printed("--seed 81 --broods broods.txt", lines.join("\r\n"), printed)
 }
 
-// Nothing is printed, and neither the broods' file nor an earlier film is touched.
-fn expect_refused(arguments: Str, broods: Str, why: Str) {
+// The message is the same whether or not the film could have replaced what's in standoff.svg.
+fn expect_not_entered(arguments: Str, broods: Str, why: Str) {
   with_tool(() => {
-    for name in ["broods.txt", "standoff.svg"] { write_file(name, broods) }
-    stderr = "after-you: the broods weren't entered: {why}\n"
-    expect run_command(arguments) == CommandResult { exit_code: 2, stderr }
-    for name in ["broods.txt", "standoff.svg"] { expect read_file(name) == broods }
+    write_file("broods.txt", broods)
+    write_file("standoff.svg", each("<svg>an earlier film</svg>", broods))
+    expect_refused(arguments, "the broods weren't entered: {why}")
   })
 }
 
@@ -282,7 +283,7 @@ test "refuses a bad line, and says which it is and what's wrong" with scenarios 
     ),
   )
 
-  expect_refused("--broods broods.txt", broods, why)
+  expect_not_entered("--broods broods.txt", broods, why)
 }
 
 test "refuses a file that's missing or has no brood" with scenarios {
@@ -291,12 +292,12 @@ test "refuses a file that's missing or has no brood" with scenarios {
     ("broods.txt", "the file has no brood in it"),
   )
 
-  expect_refused("--broods {file}", "# Nobody yet.\n", why)
+  expect_not_entered("--broods {file}", "# Nobody yet.\n", why)
 }
 
 test "refuses a file that's also where the film would go" with scenarios {
   arguments = each("--broods broods.txt --out ./broods.txt", "-b standoff.svg")
-  expect_refused(arguments, lurkers, "their file is also where the film would go (see --out)")
+  expect_not_entered(arguments, lurkers, "their file is also where the film would go (see --out)")
 }
 
 const standings_with_copycats = """
@@ -368,11 +369,11 @@ test "refuses a bad --film, prints no standings and leaves an earlier film alone
   )
 
   with_tool(() => {
-    earlier = each("<svg>an earlier film</svg>", "something that it may not replace")
-    write_file("standoff.svg", earlier)
-    stderr = "after-you: --film {why}\n"
-    expect run_command("{each("--film", "-f")} {value}") == CommandResult { exit_code: 2, stderr }
-    expect read_file("standoff.svg") == earlier
+    write_file(
+      "standoff.svg",
+      each("<svg>an earlier film</svg>", "something that it may not replace"),
+    )
+    expect_refused("{each("--film", "-f")} {value}", "--film {why}")
   })
 }
 
@@ -382,13 +383,18 @@ test "the help gives --film" with scenarios {
   })
 }
 
+fn not_svg(name: Str) -> Text {
+  "the film would replace {name}, which doesn't begin with <svg (see --out)"
+}
+
+fn unreadable(name: Str) -> Text {
+  "the film would replace a file that can't be read: \"{name}\": access is denied (see --out)"
+}
+
 test "-o typed for -b doesn't cost the file of broods" with scenarios {
   with_tool(() => {
     write_file("broods.txt", lurkers)
-    run = run_command("--seed 6 -o broods.txt")
-    expect read_file("broods.txt") == lurkers
-    expect run.exit_code == 2 and run.stdout == ""
-    expect run.stderr.contains("broods.txt") and run.stderr.contains("--out")
+    expect_refused("--seed 6 -o broods.txt", not_svg("broods.txt"))
     expect run_command("--seed 6 -b broods.txt") == CommandResult { stdout: standings_with_lurkers }
   })
 }
@@ -414,20 +420,17 @@ fn lay_out(route: Route, contents: [u8], is_readable: Bool) {
   })
 }
 
-fn all_files() -> Map<Text, List<u8>> { main_host().edit_disk(disk => disk.files) }
-
 fn expect_only_replaced_if_allowed(route: Route, contents: [u8], is_readable: Bool) {
   with_tool(() => {
     lay_out(route, contents, is_readable)
-    before = all_files()
-    run = run_command(route.arguments)
-    if is_readable and (contents.is_empty() or contents.starts_with("<svg")) {
+    if not is_readable {
+      expect_refused(route.arguments, unreadable(route.given))
+    } else if contents.is_empty() or contents.starts_with("<svg") {
+      run = run_command(route.arguments)
       expect run.exit_code == 0 and run.stderr == ""
       expect read_file(route.file)?.contains("Still nobody moved.") == true
     } else {
-      expect run.exit_code == 2 and run.stdout == ""
-      expect run.stderr.contains(route.given) and run.stderr.contains("--out")
-      expect all_files() == before
+      expect_refused(route.arguments, not_svg(route.given))
     }
   })
 }
@@ -449,19 +452,6 @@ test "that goes for any bytes, however much of <svg comes first" (
   expect_only_replaced_if_allowed(route, concat(["<svg"[..overlap], rest]), true)
 }
 
-test "says why a file is in the way" with scenarios {
-  (is_readable, why) = each(
-    (true, "kept.txt, which doesn't begin with <svg"),
-    (false, "a file that can't be read: \"kept.txt\": access is denied"),
-  )
-
-  with_tool(() => {
-    lay_out(:named, lurkers, is_readable)
-    stderr = "after-you: the film would replace {why} (see --out)\n"
-    expect run_command("-o kept.txt") == CommandResult { exit_code: 2, stderr }
-  })
-}
-
 test "a file isn't taken for missing or empty because the disk failed" with scenarios {
   with_tool(() => {
     route = each(Route.named, :linked)
@@ -478,10 +468,8 @@ test "a second -b doesn't drop the first file's broods, or let the film replace 
   with_tool(() => {
     write_file("a.txt", "brood Larks: up early\nsend all\n")
     write_file("b.txt", "brood Owls: up late\nsend all if turn = 12\n")
-    before = all_files()
-    run = run_command(each("--broods a.txt --broods b.txt", "-b a.txt -b b.txt --out a.txt"))
-    expect run.exit_code == 2 and run.stdout == "" and run.stderr.contains("--broods")
-    expect all_files() == before
+    arguments = each("--broods a.txt --broods b.txt", "-b a.txt -b b.txt --out a.txt")
+    expect_refused(arguments, "--broods was given twice (see --help)")
   })
 }
 
@@ -497,10 +485,7 @@ test "refuses any option that's given twice, in any forms, even with the same va
   forms = ["{short} {value}", "{short}{value}", "{long} {value}", "{long}={value}"]
   with_tool(() => {
     write_file("broods.txt", lurkers)
-    before = all_files()
-    stderr = "after-you: {long} was given twice (see --help)\n"
-    expect run_command("{each(forms)} {each(forms)}") == CommandResult { exit_code: 2, stderr }
-    expect all_files() == before
+    expect_refused("{each(forms)} {each(forms)}", "{long} was given twice (see --help)")
   })
 }
 
@@ -542,7 +527,7 @@ test "a rule isn't lost in a comment that ends with a carriage return" with scen
 test "a bad line's number counts each kind of line end once" with scenarios {
   broods = "# mine\rbrood Larks: up early\r\n\rsend 3 if turn = 3\nsend 41\r"
   why = "line 5: send and feint need a number from 1 to 40, or all"
-  expect_refused("--broods broods.txt", broods, why)
+  expect_not_entered("--broods broods.txt", broods, why)
 }
 
 test "no footsteps are shown over the Scouts' burrow at 5:30, when they've all left"
