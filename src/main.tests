@@ -53,6 +53,48 @@ test "prints the standings, which the seed decides" with scenarios {
   })
 }
 
+test "a seed can be negative" with scenarios {
+  printed = """
+    28 matches. The birds had room for 17 cicadas in each, but nobody was told.
+
+    Brood       Points  Won  Drawn  Lost  Safe  Eaten  Buried  Their rule
+    Hotheads       651    7      0     0   161    119       0  all go early, whatever they hear
+    Echoes         644    5      0     2   212     68       0  rush when the other side rushes
+    Skeptics       637    4      0     3   212     68       0  hear a rush, and send someone to check
+    Bluffers       637    3      0     4   245     35       0  feint, and wait for somebody to believe it
+    Scouts         634    5      0     2   178    102       0  send up a few, and follow if any live
+    Stragglers     595    2      0     5   263     17       0  hold until the last minute
+    Commuters      528    2      0     5   213     67       0  leave in even batches until dawn
+    Gentlefolk     410    0      0     7   200      0      80  wait until the others have all gone
+
+    Closest match: Scouts 87, Commuters 88.
+
+    """
+
+  expect_printed("--seed=-21", "", printed)
+}
+
+test "a seed can be zero" with scenarios {
+  printed = """
+    28 matches. The birds had room for 21 cicadas in each, but nobody was told.
+
+    Brood       Points  Won  Drawn  Lost  Safe  Eaten  Buried  Their rule
+    Bluffers       674    6      0     1   254     26       0  feint, and wait for somebody to believe it
+    Echoes         662    4      0     3   213     67       0  rush when the other side rushes
+    Stragglers     657    7      0     0   259     21       0  hold until the last minute
+    Skeptics       632    3      0     4   177    103       0  hear a rush, and send someone to check
+    Hotheads       567    0      0     7   133    147       0  all go early, whatever they hear
+    Scouts         489    3      0     4   189     91       0  send up a few, and follow if any live
+    Commuters      486    2      0     5   168    112       0  leave in even batches until dawn
+    Gentlefolk     351    3      0     4   139     21     120  wait until the others have all gone
+
+    Closest match: Hotheads 81, Commuters 90.
+
+    """
+
+  expect_printed("-s 0", "", printed)
+}
+
 test "saves the closest match as a film" with scenarios {
   with_tool(() => {
     expect run_command("").exit_code == 0

@@ -162,6 +162,44 @@ test "enters a brood with the longest name, from an untidy Windows file" with sc
   expect_printed("--seed 81 --broods broods.txt", lines.join("\r\n"), printed)
 }
 
+test "enters a brood from a file with a byte-order mark, tabs and no last line end" with scenarios {
+  lines = [
+    "\u{feff}brood\tMoles :  dig   in # and stay",
+    "\tsend\t3 if turn=3",
+    "\tfeint 30 if turn>3 and turn<6",
+    "\tsend all if turn=7",
+  ]
+
+  printed = """
+    36 matches. The birds had room for 20 cicadas in each, but nobody was told.
+
+    Brood       Points  Won  Drawn  Lost  Safe  Eaten  Buried  Their rule
+    Bluffers       777    7      0     1   256     64       0  feint, and wait for somebody to believe it
+    Echoes         749    4      0     4   225     95       0  rush when the other side rushes
+    Stragglers     737    8      0     0   298     22       0  hold until the last minute
+    Skeptics       704    4      0     4   246     74       0  hear a rush, and send someone to check
+    Hotheads       681    1      0     7   163    157       0  all go early, whatever they hear
+    Moles          676    1      0     7   236     84       0  dig in # and stay
+    Scouts         605    4      0     4   243     77       0  send up a few, and follow if any live
+    Commuters      558    3      0     5   210    110       0  leave in even batches until dawn
+    Gentlefolk     441    4      0     4   163     37     120  wait until the others have all gone
+
+    Moles 84, Scouts 88
+    Moles 79, Echoes 93
+    Moles 79, Bluffers 93
+    Moles 84, Stragglers 88
+    Moles 79, Hotheads 93
+    Moles 84, Commuters 88
+    Moles 108, Skeptics 64
+    Moles 79, Gentlefolk 93
+
+    Closest match with an entered brood: Moles 84, Commuters 88.
+
+    """
+
+  expect_printed("-s 81 -b broods.txt", lines.join("\n"), printed)
+}
+
 pub const standings_with_copycats = """
   36 matches. The birds had room for 22 cicadas in each, but nobody was told.
 
@@ -226,6 +264,20 @@ test "a bad line's number counts each kind of line end once" with scenarios {
   broods = "# mine\rbrood Larks: up early\r\n\rsend 3 if turn = 3\nsend 41\r"
   why = "line 5: send and feint need a number from 1 to 40, or all"
   expect_not_entered("--broods broods.txt", broods, why)
+}
+
+test "refuses a ninth brood" with scenarios {
+  nine = "ABCDEFGHI".char_list().map(name => "brood {name}: go\nsend all\n").join("")
+  expect_not_entered("-b broods.txt", nine, "line 17: at most 8 broods can be entered")
+}
+
+test "a bad line is all that's reported, even if --film and --out are bad too" with scenarios {
+  with_tool(() => {
+    write_file("broods.txt", "send all\nbrood Larks: up early\n")
+    write_file("notes.txt", "mine\n")
+    why = "line 1: a rule has to come after a brood's name and motto"
+    expect_refused("-b broods.txt -f Nobody -o notes.txt", "the broods weren't entered: {why}")
+  })
 }
 
 test "refuses a file that's missing or has no brood" with scenarios {

@@ -28,6 +28,49 @@ test "a built-in brood can be named first, against an entered one or not" with s
   expect_printed("--seed 6 --broods broods.txt --film '{names}'", lurkers, printed)
 }
 
+test "of two entered broods, the later in the file can be named first" with scenarios {
+  printed = """
+    45 matches. The birds had room for 21 cicadas in each, but nobody was told.
+
+    Brood       Points  Won  Drawn  Lost  Safe  Eaten  Buried  Their rule
+    Bluffers       854    8      0     1   334     26       0  feint, and wait for somebody to believe it
+    Echoes         842    6      0     3   293     67       0  rush when the other side rushes
+    Stragglers     837    9      0     0   339     21       0  hold until the last minute
+    Skeptics       812    5      0     4   257    103       0  hear a rush, and send someone to check
+    Hotheads       747    2      0     7   213    147       0  all go early, whatever they hear
+    Owls           738    1      0     8   192    168       0  go second
+    Larks          729    0      0     9   171    189       0  up early
+    Scouts         669    5      0     4   269     91       0  send up a few, and follow if any live
+    Commuters      666    4      0     5   248    112       0  leave in even batches until dawn
+    Gentlefolk     531    5      0     4   219     21     120  wait until the others have all gone
+
+    Larks 81, Scouts 90
+    Larks 81, Echoes 90
+    Larks 81, Bluffers 90
+    Larks 81, Stragglers 90
+    Larks 81, Hotheads 90
+    Larks 81, Commuters 90
+    Larks 81, Skeptics 90
+    Larks 81, Gentlefolk 90
+    Larks 81, Owls 90
+    Owls 81, Scouts 90
+    Owls 81, Echoes 90
+    Owls 81, Bluffers 90
+    Owls 81, Stragglers 90
+    Owls 81, Hotheads 90
+    Owls 81, Commuters 90
+    Owls 81, Skeptics 90
+    Owls 81, Gentlefolk 90
+
+    Closest match with an entered brood: Larks 81, Commuters 90.
+    Filmed: Owls 90, Larks 81.
+
+    """
+
+  broods = "brood Larks: up early\nsend all\nbrood Owls: go second\nsend all if turn = 4\n"
+  expect_printed("-s 0 -b broods.txt -f owls,larks", broods, printed)
+}
+
 test "naming the closest match gives the usual film, and still adds its line" with scenarios {
   with_tool(() => {
     stdout = standings_for_17 + "Filmed: Scouts 81, Stragglers 90.\n"

@@ -27,6 +27,13 @@ test "-o typed for -b doesn't cost the file of broods" with scenarios {
   })
 }
 
+test "an SVG that begins with an XML declaration isn't replaced" with scenarios {
+  with_tool(() => {
+    write_file("drawing.svg", "<?xml version=\"1.0\"?>\n<svg/>\n")
+    expect_refused("--out drawing.svg", not_svg("drawing.svg"))
+  })
+}
+
 // The ways for the film to reach a file. `given` is the name that leads to it.
 table Route       | arguments: Str     | given: Str     | file: Str {
   by_default      | ""                 | "standoff.svg" | "standoff.svg"
