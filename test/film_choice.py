@@ -3,31 +3,28 @@
 import itertools
 import os
 import re
-import subprocess
 import xml.etree.ElementTree as ElementTree
 from collections import Counter
 from pathlib import Path
 
-
-def run(*arguments):
-    command = [os.environ["PROGRAM"], "-b", "eight.txt", *arguments]
-    return subprocess.run(command, capture_output=True, encoding="utf-8")
-
+from program import is_refused, run
 
 # They come out together in most turns, so a match that was played again would score differently.
 Path("eight.txt").write_text(
     "".join(f"brood {letter * 12}: go\nsend {at + 1}\n" for at, letter in enumerate("ABCDEFGW"))
 )
-usual = run().stdout
+night = ["-b", "eight.txt"]
+usual = run(*night).stdout.decode()
 rows = [row.split() for row in usual.split("\n\n")[1].splitlines()[1:]]
 standings = {row[0]: int(row[1]) for row in rows}
 assert len(standings) == 16
 
 as_first, as_second = Counter(), Counter()
 for first, second in itertools.permutations(standings, 2):
-    done = run("--film", f" {first.lower()} , {second.upper()} ", "--out", "/dev/stdout")
-    assert done.returncode == 0 and done.stderr.startswith(usual), done.stderr
-    score = re.fullmatch(rf"Filmed: ({first} (\d+), {second} (\d+))\.\n", done.stderr[len(usual) :])
+    done = run(*night, "--film", f" {first.lower()} , {second.upper()} ", "--out", "/dev/stdout")
+    printed = done.stderr.decode()
+    assert done.returncode == 0 and printed.startswith(usual), printed
+    score = re.fullmatch(rf"Filmed: ({first} (\d+), {second} (\d+))\.\n", printed[len(usual) :])
     as_first[first] += int(score[2])
     as_second[second] += int(score[3])
 
@@ -41,6 +38,7 @@ for first, second in itertools.permutations(standings, 2):
 assert dict(as_first) == dict(as_second) == standings
 
 # A name that isn't text is refused like any other, and can't send the terminal a command.
-done = run("--film", b"Scouts,\xff\x1b[2J", "--out", "refused.svg")
-assert done.returncode == 2 and not done.stdout and not os.path.exists("refused.svg"), done
-assert "--film" in done.stderr and "\x1b" not in done.stderr, done
+done = run(*night, "--film", b"Scouts,\xff\x1b[2J", "--out", "refused.svg")
+assert is_refused(done) and not os.path.exists("refused.svg"), done
+message = done.stderr.decode()
+assert "--film" in message and "\x1b" not in message, done

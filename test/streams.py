@@ -2,14 +2,12 @@
 """Wherever the film and standard output go, the film arrives whole and so do the standings."""
 import itertools
 import os
-import subprocess
 from pathlib import Path
 
-PROGRAM = os.environ["PROGRAM"]
-standings = subprocess.run([PROGRAM], check=True, capture_output=True).stdout
-film = Path("standoff.svg").read_bytes()
+from program import link_to_stdout, run, usual_output
 
-os.symlink("/dev/stdout", "to-stdout")
+standings, film = usual_output()
+to_stdout = link_to_stdout()
 os.symlink("standoff.svg", "to-film")
 
 # Where each --out leads. 1 is standard output, and None is no --out at all.
@@ -20,23 +18,19 @@ outs = {
     "other.svg": "other.svg",
     "/dev/stdout": 1,
     "/dev/fd/1": 1,
-    "to-stdout": 1,
+    to_stdout: 1,
     "/dev/null": "/dev/null",
 }
 
 
-def run(out, stdout):
+def outcome(out, stdout):
     """Returns what each place holds afterwards, leaving out those that are empty."""
     files = ["standoff.svg", "other.svg"]
     for name in files:
         Path(name).write_bytes(b"")
 
-    command = [PROGRAM] + (["--out", out] if out else [])
-    if stdout == "pipe":
-        done = subprocess.run(command, check=True, capture_output=True)
-    else:
-        with open(stdout, "wb") as file:
-            done = subprocess.run(command, check=True, stdout=file, stderr=subprocess.PIPE)
+    arguments = ["--out", out] if out else []
+    done = run(*arguments, redirection="" if stdout == "pipe" else f">{stdout}", check=True)
 
     places = {name: Path(name).read_bytes() for name in files}
     places.update(pipe=done.stdout, stderr=done.stderr)
@@ -45,9 +39,9 @@ def run(out, stdout):
 
 wrong = []
 for out, stdout in itertools.product(outs, ["pipe", "standoff.svg", "other.svg", "/dev/null"]):
-    if (out, stdout) == ("to-stdout", "/dev/null"):
+    if (out, stdout) == (to_stdout, "/dev/null"):
         # The runtime won't follow a link to a device, so this film can't be saved.
-        done = subprocess.run([PROGRAM, "--out", out], stdout=subprocess.DEVNULL, stderr=subprocess.PIPE)
+        done = run("--out", out, redirection=">/dev/null")
         assert done.returncode == 1 and b"the film wasn't saved" in done.stderr
         continue
 
@@ -55,7 +49,7 @@ for out, stdout in itertools.product(outs, ["pipe", "standoff.svg", "other.svg",
     is_taken = film_place == stdout != "/dev/null"
     expected = {film_place: film, "stderr" if is_taken else stdout: standings}
     expected.pop("/dev/null", None)
-    if run(out, stdout) != expected:
+    if outcome(out, stdout) != expected:
         wrong.append(f"--out {out} > {stdout}")
 
 assert not wrong, f"{len(wrong)} cases lost or mixed up their output: {wrong}"

@@ -1,24 +1,15 @@
 #!/usr/bin/env python3
 """Runs the built program, and checks that a strict XML reader accepts the film that it saves."""
-import os
 import re
-import subprocess
 import xml.etree.ElementTree as ElementTree
+from pathlib import Path
 
-
-def run(*arguments):
-    command = [os.environ["PROGRAM"], *arguments]
-    return subprocess.run(command, check=True, capture_output=True, text=True).stdout
-
-
-def read(path):
-    with open(path, encoding="utf-8") as file:
-        return file.read()
+from program import run, usual_output
 
 
 def check_film(source, printed):
     film = ElementTree.fromstring(source)
-    score = re.search(r"Closest match: (.*)\.", printed)[1]
+    score = re.search(r"Closest match: (.*)\.", printed.decode())[1]
     assert film.find("{http://www.w3.org/2000/svg}title").text.endswith(score)
     assert "Still nobody moved." in film.itertext()
 
@@ -36,14 +27,14 @@ def check_film(source, printed):
     assert 0 < max(map(float, flicker)) - min(map(float, flicker)) < 0.12
 
 
-printed = run()
-check_film(read("standoff.svg"), printed)
-assert run("--out", "again.svg") == printed
-assert read("again.svg") == read("standoff.svg")
+standings, film = usual_output()
+check_film(film, standings)
+assert run("--out", "again.svg", check=True).stdout == standings
+assert Path("again.svg").read_bytes() == film
 
 # A film that's piped to another program is the film, and nothing else.
-assert run("--out", "/dev/stdout") == read("standoff.svg"), "the piped film isn't the saved one"
+assert run("--out", "/dev/stdout", check=True).stdout == film, "the piped film isn't the saved one"
 
 for seed in [*range(40), -(2**63), 2**63 - 1]:
-    printed = run(f"--seed={seed}", "--out", "film.svg")
-    check_film(read("film.svg"), printed)
+    printed = run(f"--seed={seed}", "--out", "film.svg", check=True).stdout
+    check_film(Path("film.svg").read_bytes(), printed)
