@@ -2,7 +2,7 @@
 import random
 import ./brood { Brood, Count }
 import ./brood_file
-import ./entrant { Action, Comparison, Entrant, Name, Rule, Test, Word }
+import ./entrant { Action, Comparison, Entrant, Name, Rule, Rules, Test, Word }
 import ./field { Appetite }
 import ./player { Player }
 import ./sides { Pair }
@@ -74,4 +74,15 @@ pub fn brood_after(eaten: Count, safe: Count) -> Brood {
 pub fn enter(name: Str, rules: Str = "") -> Entrant {
   file = "brood {name}: trust us\n{rules.replace(";", "\n")}"
   brood_file.parse(file)[0] catch refusal { panic("{refusal}") }
+}
+
+pub type RuleSets = List<Rules> where it.size <= 8
+
+// They're named A, AA, AAA and so on.
+pub fn enter_all(sets: RuleSets) -> List<Entrant> {
+  List.filled_by(sets.size, at => Entrant {
+    name: "A".repeat(at + 1),
+    motto: "go",
+    rules: sets[at],
+  })
 }

@@ -3,6 +3,7 @@
 // have one option.
 import server/scenarios { CommandResult, main_host, read_file, run_command, write_file }
 import ./projector { Projector }
+import ./standings { Standing }
 
 pub fn with_tool(scene: fn()) { scenarios.run(main, autostart: false, scene) }
 
@@ -105,7 +106,7 @@ test "saves the closest match as a film" with scenarios {
 }
 
 // A row of the standings, as its words.
-fn printed_row(row: tournament.Standing) -> Text {
+fn printed_row(row: Standing) -> Text {
   results = "{row.points} {row.won} {row.drawn} {row.lost}"
   "{row.player.title()} {results} {row.safe} {row.eaten} {row.buried} {row.player.motto()}"
 }
@@ -124,7 +125,7 @@ test "what's printed and saved is that seed's tournament, whatever the seed" (se
     lines = run.stdout.lines().map(line => line.words().list().join(" "))
     expect lines.size == 13 and lines[0].contains(" room for {results.appetite} cicadas ")
     expect lines[3..11]
-      == tournament.standings(results.players, results.matches).map(row => printed_row(row))
+      == standings.rank(results.players, results.matches).map(row => printed_row(row))
     expect lines[12]
       == "Closest match: {left.title()} {points.left}, {right.title()} {points.right}."
   })

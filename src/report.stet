@@ -1,13 +1,14 @@
 // The text that the command prints.
 import unicode
+import ./standings { Standing }
 import ./standoff { Match }
-import ./tournament { Standing, Tournament }
+import ./tournament { Tournament }
 
-fn standings_table(standings: [Standing]) -> Text {
+fn standings_table(ranked: [Standing]) -> Text {
   var rows: List<List<Text>> = [
     ["Brood", "Points", "Won", "Drawn", "Lost", "Safe", "Eaten", "Buried", "Their rule"],
   ]
-  for row in standings {
+  for row in ranked {
     numbers = [row.points, row.won, row.drawn, row.lost, row.safe, row.eaten, row.buried]
     var cells: List<Text> = [row.player.title()]
     for number in numbers { cells.push("{number}") }
@@ -40,7 +41,7 @@ pub fn describe(results: Tournament, closest: Match, chosen: Match?) -> Text {
   """
     {results.matches.size} matches. The birds had room for {results.appetite} cicadas in each, but nobody was told.
 
-    {standings_table(tournament.standings(results.players, results.matches))}
+    {standings_table(standings.rank(results.players, results.matches))}
     {ending(results.challenges(), closest)}
     {filmed}
     """

@@ -1,5 +1,4 @@
-import ./entrant { Rules }
-import ./fixtures { built_in, enter, match_of }
+import ./fixtures { RuleSets, enter, enter_all }
 
 test "every pairing is played once, against the same birds" (seed: Int) {
   matches = play(seed).matches
@@ -17,55 +16,6 @@ test "every pairing is played once, against the same birds" (seed: Int) {
   }
 }
 
-type RuleSets = List<Rules> where it.size <= 8
-
-// They're named A, AA, AAA and so on.
-fn entered(sets: RuleSets) -> List<Entrant> {
-  List.filled_by(sets.size, at => Entrant {
-    name: "A".repeat(at + 1),
-    motto: "go",
-    rules: sets[at],
-  })
-}
-
-test "the standings add up the matches, best first" (seed: Int, sets: RuleSets) {
-  entrants = entered(sets)
-  Tournament { players, matches, .. } = play(seed, entrants)
-  rows = standings(players, matches)
-  expect players.map(it => "{it.title()}")
-    == Strategy.all.map(it => "{it.title}") + entrants.map(it => it.name)
-  expect rows.sorted_by(row => row.entry).map(row => row.player) == players
-  expect rows.map(row => (row.points, row.won, -row.entry)).reversed().is_sorted()
-
-  for row in rows {
-    var scores = List<(Int, Int)>(), safe = 0, eaten = 0
-    for played in matches {
-      end = played.at_dawn
-      if played.players.left == row.player {
-        scores.push((end.points.left, end.points.right))
-        safe += end.broods.left.safe
-        eaten += end.broods.left.eaten
-      } else if played.players.right == row.player {
-        scores.push((end.points.right, end.points.left))
-        safe += end.broods.right.safe
-        eaten += end.broods.right.eaten
-      }
-    }
-
-    expect row == Standing {
-      player: row.player,
-      entry: row.entry,
-      points: scores.sum(it => it.0),
-      won: scores.count(it => it.0 > it.1),
-      drawn: scores.count(it => it.0 == it.1),
-      lost: scores.count(it => it.0 < it.1),
-      safe,
-      eaten,
-      buried: (7 + sets.size) * 40 - safe - eaten,
-    }
-  }
-}
-
 test "of equally close matches, the busier is chosen, and then the first" {
   one = play(17).matches[0]
   quiet = one.rounds[0]
@@ -73,22 +23,6 @@ test "of equally close matches, the busier is chosen, and then the first" {
   expect closest([Match { ..one, rounds: [quiet] }, Match { ..one, rounds: [busy] }]).rounds
     == [busy]
   expect closest([Match { ..one, rounds: [busy] }, Match { ..one, rounds: [] }]).rounds == [busy]
-}
-
-fn ranking(matches: [Match]) -> List<Strategy> {
-  standings(Strategy.all.map(it => built_in(it)), matches).map(row => Strategy.all[row.entry])
-}
-
-test "broods that are level on points and wins keep the order of the table" {
-  expect ranking([]) == Strategy.all
-
-  // The same match, won once by the Skeptics and once by the Echoes, who come first in the table.
-  one = match_of(:skeptics, :hotheads)
-  var two = copy one
-  two.players.left = built_in(:echoes)
-  two.players.right = built_in(:scouts)
-  expect ranking([one, two])
-    == [:echoes, :skeptics, :scouts, :hotheads, :bluffers, :stragglers, :commuters, :gentlefolk]
 }
 
 // Habits are the one other thing that a brood's moves depend on.
@@ -129,7 +63,7 @@ test "a match is the same whichever other broods are entered, and whatever their
   // These two come out together with others in most turns, so their luck matters.
   owls = enter("Owls", "send 4")
   larks = enter("Larks", "send all if turn = 12; send 3")
-  others = entered(sets)
+  others = enter_all(sets)
   half = others.size / 2
   crowded = play(seed, others[..half] + [owls] + others[half..] + [larks])
   for entrants in [others, [owls], [larks], [owls, larks]] {
