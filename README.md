@@ -185,7 +185,8 @@ run past the end, or if the birds are shown eating more than their appetite.
 ## The code
 In src/, `brood`, `field`, `standoff` and `tournament` play the game, and `standings` ranks the broods.
 A `player` is built in, from `strategy`, or is an `entrant` that `brood_file` has read. `rules` says what a true record of a match
-is, and `fair_play` proves what can't happen in one. `screenplay` turns the record into shots and
+is, and `fair_play` proves what can't happen in one. `film_choice` finds the match to film.
+`screenplay` turns the record into shots and
 cards, and `film` shoots them, with a module for each layer of the picture. The fixed drawings are in
 src/art/. `destination` decides where the film may go, and saves it. The film's tests watch it through
 `projector` and `viewer`.

@@ -1,6 +1,22 @@
 import ./fixtures { enter }
 import ./tournament
 
+test "the match to film has an entered brood, even if another is closer" {
+  night = tournament.play(17, [enter("Owls", "send 30 if turn = 3")])
+  expect feature(night) == closest(night.matches[28..])
+  expect feature(night).margin() > closest(night.matches).margin()
+  expect feature(tournament.play(17)) == closest(tournament.play(17).matches)
+}
+
+test "of equally close matches, the busier is chosen, and then the first" {
+  one = tournament.play(17).matches[0]
+  quiet = one.rounds[0]
+  busy = one.rounds.first_where(round => not round.is_still()) else panic("somebody moves")
+  expect closest([Match { ..one, rounds: [quiet] }, Match { ..one, rounds: [busy] }]).rounds
+    == [busy]
+  expect closest([Match { ..one, rounds: [busy] }, Match { ..one, rounds: [] }]).rounds == [busy]
+}
+
 // These two come out together with others in most turns, so their luck matters.
 fn night_of(seed: Int) -> Tournament {
   tournament.play(seed, [enter("oWLs", "send 4"), enter("Owl", "send all if turn = 12; send 3")])

@@ -32,7 +32,7 @@ fn main() -> u8 {
       and last tournament.play returned night
       and match given.film {
         some(names) => last film_choice.find(night, names) returned found and filmed == found
-        none => filmed == night.feature()
+        none => filmed == film_choice.feature(night)
       }
   }
 
@@ -40,7 +40,7 @@ fn main() -> u8 {
   claim before report.describe(described, nearest, named) {
     last tournament.play returned night
       and described == night
-      and nearest == night.feature()
+      and nearest == film_choice.feature(night)
       and last cli.read<Options> returned given
       and (named is none) == (given.film is none)
       and film.make(named else nearest) returned _
@@ -80,7 +80,7 @@ fn main() -> u8 {
   }
 
   results = tournament.play(options.seed, entrants)
-  closest = results.feature()
+  closest = film_choice.feature(results)
   chosen = options.film.map(names => film_choice.find(results, names)) catch e {
     return io.report(2, "after-you: {e}")
   }

@@ -114,7 +114,7 @@ fn printed_row(row: Standing) -> Text {
 test "what's printed and saved is that seed's tournament, whatever the seed" (seed: Int)
     with scenarios {
   results = tournament.play(seed)
-  closest = tournament.closest(results.matches)
+  closest = film_choice.closest(results.matches)
   (left, right) = (closest.players.left, closest.players.right)
   points = closest.at_dawn.points
   with_tool(() => {

@@ -1,6 +1,7 @@
 // The command with --film.
 import server/scenarios { CommandResult, read_file, run_command, write_file }
 import ./film
+import ./film_choice
 import ./main { expect_printed, expect_refused, standings_for_17, with_tool }
 import ./main_broods { lurkers, standings_with_copycats, standings_with_lurkers }
 import ./projector { Projector }
@@ -75,7 +76,7 @@ test "naming the closest match gives the usual film, and still adds its line" wi
   with_tool(() => {
     stdout = standings_for_17 + "Filmed: Scouts 81, Stragglers 90.\n"
     expect run_command("--film Scouts,Stragglers") == CommandResult { stdout }
-    expect read_file("standoff.svg") == film.make(tournament.play(17).feature())
+    expect read_file("standoff.svg") == film.make(film_choice.feature(tournament.play(17)))
   })
 }
 

@@ -1,4 +1,5 @@
 import ./entrant { Entrant, Rule }
+import ./film_choice
 import ./fixtures { Fixture, built_in, enter, lively, match_between, match_of }
 import ./strategy { Strategy }
 import ./tournament
@@ -58,7 +59,7 @@ test "the cards for other ways that a night can go" {
   expect tells(match_of(:gentlefolk, :gentlefolk), "it was a draw. / Gentlefolk 0, Gentlefolk 0")
 }
 
-fn filmed(seed: Int) -> Match { tournament.closest(tournament.play(seed).matches) }
+fn filmed(seed: Int) -> Match { film_choice.closest(tournament.play(seed).matches) }
 
 test "a rush isn't put down to footsteps that the brood took no notice of" {
   // Hotheads go whatever they hear.

@@ -1,4 +1,4 @@
-// Plays every pairing, and picks the closest match.
+// Plays every pairing of the night's broods.
 import random
 import ./entrant { Entrant }
 import ./field { Appetite, Field }
@@ -191,61 +191,4 @@ spec fn is_cast_from(played: Match, players: [Player]) -> Bool {
 // The matches that have an entered brood, which is always on the left.
 pub fn Tournament.challenges(self) -> List<Match> {
   @matches.filter(it => it.players.left is :entered(_))
-}
-
-// The match that these two broods played, whichever sides they had, with each on the side given.
-pub fn Tournament.match_between(self, left: Player, right: Player) -> Match {
-  claim result.players.left == left and result.players.right == right
-  claim was_played(result, @matches)
-
-  for played in @matches {
-    if played.players.left == left and played.players.right == right { return played }
-    if played.players.left == right and played.players.right == left { return played.mirrored() }
-  }
-
-  panic("every two broods meet")
-}
-
-// Whether this is one of the matches, either way round.
-pub spec fn was_played(shown: Match, matches: [Match]) -> Bool {
-  any played in matches { shown == played or rules.is_mirror(shown, played) }
-}
-
-// The closest match with an entered brood, or of all if nobody was entered.
-pub fn Tournament.feature(self) -> Match {
-  spec entered = @matches.filter(it => it.players.left is :entered(_))
-  claim result == if entered.size == 0 { closest(@matches) } else { closest(entered) }
-
-  challenges = @challenges()
-  if challenges.is_empty() { closest(@matches) } else { closest(challenges) }
-}
-
-// Of equally close matches, the one with fewer still turns makes the better film.
-pub fn closest(matches: [Match]) -> Match {
-  require matches.size > 0
-  claim matches.has(result)
-  claim every other in matches { gap(result) <= gap(other) }
-
-  // It beats every match before it, and no match after it beats it.
-  claim any at, chosen in matches {
-    chosen == result
-      and every other in matches[..at] { is_better_film(chosen, other) }
-      and every other in matches[at..] { not is_better_film(other, chosen) }
-  }
-
-  matches.min_by(it => (it.margin(), it.rounds.count(round => round.is_still())))
-    else panic("there's at least one match")
-}
-
-spec fn gap(played: Match) -> Int {
-  points = played.at_dawn.points
-  max(points.left, points.right) - min(points.left, points.right)
-}
-
-spec fn still_turns(played: Match) -> Int {
-  played.rounds.count(round => round.moves.left is :wait and round.moves.right is :wait)
-}
-
-spec fn is_better_film(a: Match, b: Match) -> Bool {
-  if gap(a) != gap(b) { gap(a) < gap(b) } else { still_turns(a) < still_turns(b) }
 }

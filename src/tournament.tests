@@ -16,15 +16,6 @@ test "every pairing is played once, against the same birds" (seed: Int) {
   }
 }
 
-test "of equally close matches, the busier is chosen, and then the first" {
-  one = play(17).matches[0]
-  quiet = one.rounds[0]
-  busy = one.rounds.first_where(round => not round.is_still()) else panic("somebody moves")
-  expect closest([Match { ..one, rounds: [quiet] }, Match { ..one, rounds: [busy] }]).rounds
-    == [busy]
-  expect closest([Match { ..one, rounds: [busy] }, Match { ..one, rounds: [] }]).rounds == [busy]
-}
-
 // Habits are the one other thing that a brood's moves depend on.
 test "a brood's habits give nothing away, since each one comes with every appetite" {
   var seen = Set<(Appetite, Strategy, Text)>()
@@ -79,11 +70,4 @@ test "being entered first is no help when two broods rush at once" {
   }
 
   expect wins.left > 165 and wins.right > 165
-}
-
-test "the match to film has an entered brood, even if another is closer" {
-  night = play(17, [enter("Owls", "send 30 if turn = 3")])
-  expect night.feature() == closest(night.matches[28..])
-  expect night.feature().margin() > closest(night.matches).margin()
-  expect play(17).feature() == closest(play(17).matches)
 }
