@@ -4,7 +4,8 @@ import ./rules
 import ./standoff { Match }
 import ./tournament { Tournament }
 
-// The closest match with an entered brood, or of all if nobody was entered.
+// The feature is filmed by default. It's the closest match with an entered brood, or the closest of
+// all if nobody was entered.
 pub fn feature(night: Tournament) -> Match {
   spec entered = night.matches.filter(it => it.players.left is :entered(_))
   claim result == if entered.size == 0 { closest(night.matches) } else { closest(entered) }

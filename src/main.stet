@@ -25,7 +25,7 @@ Options is cli.Cli {
 }
 
 fn main() -> u8 {
-  // There's one tournament. The film is of the match that --film names, or else of the closest.
+  // There's one tournament. The film is of the match that --film names, or else of its feature.
   claim tournament.play.calls.size <= 1
   claim before film.make(filmed) {
     last cli.read<Options> returned given
@@ -36,14 +36,14 @@ fn main() -> u8 {
       }
   }
 
-  // The report is of that tournament and its closest match, and names the match that was filmed.
-  claim before report.describe(described, nearest, named) {
+  // The report is of that tournament and its feature, and names the match that was filmed.
+  claim before report.describe(described, featured, named) {
     last tournament.play returned night
       and described == night
-      and nearest == film_choice.feature(night)
+      and featured == film_choice.feature(night)
       and last cli.read<Options> returned given
       and (named is none) == (given.film is none)
-      and film.make(named else nearest) returned _
+      and film.make(named else featured) returned _
   }
 
   // The broods that play are those that were read, and if they're refused, nothing is saved.
@@ -79,9 +79,9 @@ fn main() -> u8 {
     return io.report(2, "after-you: the broods weren't entered: {e}")
   }
 
-  results = tournament.play(options.seed, entrants)
-  closest = film_choice.feature(results)
-  chosen = options.film.map(names => film_choice.find(results, names)) catch e {
+  night = tournament.play(options.seed, entrants)
+  featured = film_choice.feature(night)
+  chosen = options.film.map(names => film_choice.find(night, names)) catch e {
     return io.report(2, "after-you: {e}")
   }
 
@@ -89,14 +89,14 @@ fn main() -> u8 {
   does_film_take_stdout = destination.takes_stdout(film_path)
 
   // The film is saved first, so that a reader who stops early, as `head` does, can't lose it.
-  destination.save(film_path, () => film.make(chosen else closest)) catch e {
+  destination.save(film_path, () => film.make(chosen else featured)) catch e {
     return match e {
       destination.Refusal(refusal) => io.report(2, "after-you: {refusal}")
       io.Error(cause) => io.report(1, "after-you: the film wasn't saved: {cause}")
     }
   }
 
-  print(report.describe(results, closest, chosen), does_film_take_stdout) catch e {
+  print(report.describe(night, featured, chosen), does_film_take_stdout) catch e {
     return io.report(1, "after-you: the standings are incomplete: {e}")
   }
 

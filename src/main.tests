@@ -113,8 +113,8 @@ fn printed_row(row: Standing) -> Text {
 
 test "what's printed and saved is that seed's tournament, whatever the seed" (seed: Int)
     with scenarios {
-  results = tournament.play(seed)
-  closest = film_choice.closest(results.matches)
+  night = tournament.play(seed)
+  closest = film_choice.closest(night.matches)
   (left, right) = (closest.players.left, closest.players.right)
   points = closest.at_dawn.points
   with_tool(() => {
@@ -123,9 +123,8 @@ test "what's printed and saved is that seed's tournament, whatever the seed" (se
     expect read_file("standoff.svg") == film.make(closest)
 
     lines = run.stdout.lines().map(line => line.words().list().join(" "))
-    expect lines.size == 13 and lines[0].contains(" room for {results.appetite} cicadas ")
-    expect lines[3..11]
-      == standings.rank(results.players, results.matches).map(row => printed_row(row))
+    expect lines.size == 13 and lines[0].contains(" room for {night.appetite} cicadas ")
+    expect lines[3..11] == standings.rank(night.players, night.matches).map(row => printed_row(row))
     expect lines[12]
       == "Closest match: {left.title()} {points.left}, {right.title()} {points.right}."
   })

@@ -24,25 +24,25 @@ pub fn score_line(played: Match) -> Text {
   "{played.title(:left)} {points.left}, {played.title(:right)} {points.right}"
 }
 
-// Lists the matches that have an entered brood, if there are any, and names the closest.
-fn ending(challenges: [Match], closest: Match) -> Text {
-  if challenges.is_empty() { return "Closest match: {score_line(closest)}." }
+// Lists the matches that have an entered brood, if there are any, and names the featured one.
+fn ending(challenges: [Match], featured: Match) -> Text {
+  if challenges.is_empty() { return "Closest match: {score_line(featured)}." }
 
   """
     {challenges.map(played => score_line(played)).join("\n")}
 
-    Closest match with an entered brood: {score_line(closest)}.
+    Closest match with an entered brood: {score_line(featured)}.
     """
 }
 
-// `chosen` is the match that was filmed in place of the closest, if the user named one.
-pub fn describe(results: Tournament, closest: Match, chosen: Match?) -> Text {
+// `chosen` is the match that was filmed in place of the featured one, if the user named one.
+pub fn describe(night: Tournament, featured: Match, chosen: Match?) -> Text {
   filmed = chosen.map(played => "Filmed: {score_line(played)}.\n") else ""
   """
-    {results.matches.size} matches. The birds had room for {results.appetite} cicadas in each, but nobody was told.
+    {night.matches.size} matches. The birds had room for {night.appetite} cicadas in each, but nobody was told.
 
-    {standings_table(standings.rank(results.players, results.matches))}
-    {ending(results.challenges(), closest)}
+    {standings_table(standings.rank(night.players, night.matches))}
+    {ending(night.challenges(), featured)}
     {filmed}
     """
 }

@@ -20,14 +20,14 @@ test "every pairing is played once, against the same birds" (seed: Int) {
 test "a brood's habits give nothing away, since each one comes with every appetite" {
   var seen = Set<(Appetite, Strategy, Text)>()
   for seed in 0..1000 {
-    results = play(seed)
+    night = play(seed)
 
     // The first brood's seven matches have everyone in them.
-    for played in results.matches[..7] {
+    for played in night.matches[..7] {
       for player in [played.players.left, played.players.right] {
         :built_in(it) = player else panic("nobody was entered")
         for habit in ["cue {it.cue}", "nerve {it.nerve}", "party {it.party}"] {
-          seen.add((results.appetite, it.strategy, habit))
+          seen.add((night.appetite, it.strategy, habit))
         }
       }
     }
