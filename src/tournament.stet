@@ -8,6 +8,14 @@ import ./sides { Pair }
 import ./standoff { Match }
 import ./strategy { BuiltIn, Strategy }
 
+// There's a built-in brood for each row of the `Strategy` table, and a match for each two of them.
+const built_in_broods = 8
+const built_in_matches = 28
+
+// Two names are hashed as the digits of a number in this base, the first prime above any ASCII
+// byte. Another base would be as fair, but would change the luck of every entered brood.
+const name_hash_base = 131
+
 // Every match has the same birds, so that no brood is luckier with them than another.
 pub data Tournament { appetite: Appetite, players: List<Player>, matches: List<Match> }
 
@@ -20,8 +28,9 @@ pub fn play(seed: Int, entrants: [Entrant] = []) -> Tournament {
 
   // The entered broods follow the built-in ones, in order.
   spec alone = play_built_in(seed)
-  claim result.players.size == 8 + entrants.size and result.players[..8] == alone.players
-  claim every at, entrant in entrants { result.players[8 + at] == :entered(entrant) }
+  claim result.players.size == built_in_broods + entrants.size
+  claim result.players[..built_in_broods] == alone.players
+  claim every at, entrant in entrants { result.players[built_in_broods + at] == :entered(entrant) }
   claim every played in result.matches { is_cast_from(played, result.players) }
 
   // Every two broods meet once, and none meets itself.
@@ -35,39 +44,41 @@ pub fn play(seed: Int, entrants: [Entrant] = []) -> Tournament {
   // No match depends on who else was entered. The built-in broods' are as they are with nobody
   // entered, and each of the rest is decided by its two broods and the seed.
   claim result.appetite == alone.appetite
-  claim result.matches.size >= 28 and result.matches[..28] == alone.matches
-  claim if entrants.is_empty() { result.matches.size == 28 }
-  claim every played in result.matches[28..] { is_challenge(played, alone.appetite, seed) }
+  claim result.matches.size >= built_in_matches
+    and result.matches[..built_in_matches] == alone.matches
+  claim if entrants.is_empty() { result.matches.size == built_in_matches }
+  claim every played in result.matches[built_in_matches..] {
+    is_challenge(played, alone.appetite, seed)
+  }
 
   claim never panics
 
   night = play_built_in(seed)
   appetite = night.appetite
-  built_in_count = night.players.size
   players = night.players + entrants.map(entrant => Player.entered(entrant))
 
   var matches = night.matches
-  for index, left in players[built_in_count..] {
+  for index in built_in_broods..players.size {
     invariant every a, one in players {
       every b, other in players {
-        meetings(matches, one, other) == Int(has_met(a, b, 8 + index, 0))
+        meetings(matches, one, other) == Int(has_met(a, b, index, 0))
       }
     }
 
     for at, right in players {
-      invariant every played in matches[28..] { is_challenge(played, appetite, seed) }
+      invariant every played in matches[built_in_matches..] { is_challenge(played, appetite, seed) }
       invariant every played in matches {
         is_fair(played, appetite) and is_cast_from(played, players)
       }
 
       invariant every a, one in players {
         every b, other in players {
-          meetings(matches, one, other) == Int(has_met(a, b, 8 + index, at))
+          meetings(matches, one, other) == Int(has_met(a, b, index, at))
         }
       }
 
-      if at < built_in_count or at > built_in_count + index {
-        matches.push(challenge(Pair { left: copy left, right }, appetite, seed))
+      if at < built_in_broods or at > index {
+        matches.push(challenge(Pair { left: players[index], right }, appetite, seed))
       }
     }
   }
@@ -75,10 +86,12 @@ pub fn play(seed: Int, entrants: [Entrant] = []) -> Tournament {
   Tournament { appetite, players, matches }
 }
 
-// Whether two broods have met, once the entered brood at `index` has played those before `next`.
+// Whether the broods at `a` and `b` have met, once the one at `index` has played its matches on the
+// left against those before `next`.
 spec fn has_met(a: Int, b: Int, index: Int, next: Int) -> Bool {
+  // An entered brood plays on the left of a built-in one. Otherwise the earlier brood does.
   (first, second) = (min(a, b), max(a, b))
-  (left, right) = if first < 8 { (second, first) } else { (first, second) }
+  (left, right) = if first < built_in_broods <= second { (second, first) } else { (first, second) }
   a != b and (left < index or (left == index and right < next))
 }
 
@@ -94,7 +107,7 @@ fn challenge(players: Pair<Player>, appetite: Appetite, seed: Int) -> Match {
 
   var stream = 0
   for byte in concat([players.left.title(), " ", players.right.title()]) {
-    stream = stream *% 131 +% Int(byte)
+    stream = stream *% name_hash_base +% Int(byte)
   }
 
   var rng = random.stream(seed, stream)
@@ -103,7 +116,7 @@ fn challenge(players: Pair<Player>, appetite: Appetite, seed: Int) -> Match {
 
 fn play_built_in(seed: Int) -> Tournament {
   // Each strategy has one brood, which has the same habits in all of its matches.
-  claim are_built_in(result.players) and result.players.size == 8
+  claim are_built_in(result.players) and result.players.size == built_in_broods
   claim every played in result.matches { is_cast_from(played, result.players) }
 
   // Every two broods meet once, and none meets itself.
@@ -111,7 +124,7 @@ fn play_built_in(seed: Int) -> Tournament {
     every b, other in result.players { meetings(result.matches, one, other) == Int(a != b) }
   }
 
-  claim result.matches.size == 28
+  claim result.matches.size == built_in_matches
 
   // Every match is played by the rules, against the same birds.
   claim 16 <= result.appetite <= 24
@@ -137,23 +150,23 @@ fn play_built_in(seed: Int) -> Tournament {
     invariant matches.size * 2 == index * (15 - index)
     invariant every a, one in players {
       every b, other in players {
-        meetings(matches, one, other) == Int(is_done(a, b, index, 0))
+        meetings(matches, one, other) == Int(has_met(a, b, index, 0))
       }
     }
 
-    for done, right in players[index + 1..] {
-      invariant matches.size * 2 == index * (15 - index) + done * 2
+    for at in index + 1..players.size {
+      invariant matches.size * 2 == index * (15 - index) + (at - index - 1) * 2
       invariant every played in matches {
         is_fair(played, appetite) and is_cast_from(played, players)
       }
 
       invariant every a, one in players {
         every b, other in players {
-          meetings(matches, one, other) == Int(is_done(a, b, index, done))
+          meetings(matches, one, other) == Int(has_met(a, b, index, at))
         }
       }
 
-      matches.push(standoff.play(Pair { left: copy left, right }, appetite, edit rng))
+      matches.push(standoff.play(Pair { left: copy left, right: players[at] }, appetite, edit rng))
     }
   }
 
@@ -170,12 +183,6 @@ spec fn meetings(matches: [Match], a: Player, b: Player) -> Int {
     pair = (it.players.left, it.players.right)
     pair == (a, b) or pair == (b, a)
   })
-}
-
-// Whether two broods have met, once the brood at `index` has played `done` of those after it.
-spec fn is_done(a: Int, b: Int, index: Int, done: Int) -> Bool {
-  first = min(a, b)
-  a != b and (first < index or (first == index and max(a, b) <= index + done))
 }
 
 spec fn is_fair(played: Match, appetite: Appetite) -> Bool {
