@@ -148,52 +148,6 @@ test "every turn is shown once and in order, and nobody has moved when the card 
   expect tells(played, "eye | Still nobody moved.")
 }
 
-// A card about a brood comes just before the turn that it describes.
-fn expect_true_of(sentence: Str, played: Match, turn: Int, side: Side) {
-  move = played.rounds[turn].moves.of(side)
-  before = played.rounds[turn - 1]
-  if sentence.contains("pretended") {
-    expect move is :feint(_)
-  } else if sentence.contains("volunteers") {
-    expect sentence.contains(" {move.sent()} volunteers") and move.sent() > 1
-  } else if sentence.contains("volunteer") {
-    expect sentence.contains(" 1 volunteer.") and move.sent() == 1
-  } else {
-    expect move == :send(before.after.broods.of(side).buried)
-  }
-
-  if sentence.contains("last minute") { expect turn == 11 }
-  if sentence.contains("Footsteps") { expect before.moves.of(side.other()) is not :wait }
-  if sentence.contains("had made it") { expect before.after.broods.of(side).safe > 0 }
-}
-
-test "what the cards say about the night is true" (fixture: Fixture) {
-  played = fixture.play()
-  if played.title(:left) == played.title(:right) { return }  // A brood never meets itself.
-
-  var shown = 0
-  for shot in write(played) {
-    if shot is :turn(_) { shown += 1 }
-    :card(it) = shot else continue
-    if shown == 0 { continue }
-
-    so_far = played.rounds[shown - 1].after
-    for sentence in it.sentences {
-      if sentence.contains("another bite") { expect so_far.eaten() == fixture.appetite }
-      if sentence.contains("everybody") { expect played.rounds[shown].arrivals.size == 80 }
-      side = Side.all.first_where(side => sentence.contains(played.title(side))) else continue
-      lead = so_far.points.of(side) - so_far.points.of(side.other())
-      if sentence.contains("won by") {
-        expect shown == 12 and lead > 0 and sentence.contains("won by {lead} point")
-      } else if sentence.contains("polite") {
-        expect shown == 12 and sentence.contains("found {so_far.broods.of(side).buried} ")
-      } else {
-        expect_true_of(sentence, played, shown, side)
-      }
-    }
-  }
-}
-
 // Every line that a card could truthfully show once this many turns have been seen. A new wording
 // has to be added here, under whatever makes it true.
 fn true_lines(played: Match, shown: Int) -> List<Text> {
@@ -282,12 +236,20 @@ fn true_reasons_to_run(played: Match, turn: Int, side: Side) -> List<Text> {
 fn true_of_rule(brood: Entrant, played: Match, turn: Int, side: Side) -> List<Text> {
   own = played.rounds[turn - 1].after.broods.of(side)
   heard = played.rounds[..turn].map(it => Int(it.moves.of(side.other()).footsteps()))
-  now = [turn + 1, heard[turn - 1], heard.sum(), own.buried, own.eaten, own.safe]
+  now = Facts {
+    turn: turn + 1,  // A rule counts turns from 1.
+    heard: heard[turn - 1],
+    total: heard.sum(),
+    buried: own.buried,
+    eaten: own.eaten,
+    safe: own.safe,
+  }
+
   rule = brood.rules.first_where(it => holds(it, now)) else panic("it followed no rule")
 
-  sooner = [turn, now[1], now[2], now[3], now[4], now[5]]
-  in_silence = [now[0], 0, now[2] - now[1], now[3], now[4], now[5]]
-  with_none_safe = [now[0], now[1], now[2], now[3], now[4], 0]
+  sooner = Facts { ..now, turn: now.turn - 1 }
+  in_silence = Facts { ..now, heard: 0, total: now.total - now.heard }
+  with_none_safe = Facts { ..now, safe: 0 }
   name = brood.name
   var lines: List<Text> = ["The {name} ran for it."]
   if turn == 11 and not holds(rule, sooner) {
@@ -299,9 +261,26 @@ fn true_of_rule(brood: Entrant, played: Match, turn: Int, side: Side) -> List<Te
   lines
 }
 
-// The values are in the order of `Word`.
-fn holds(rule: Rule, values: [Int]) -> Bool {
-  rule.tests.all(it => (values[Int(it.word)] - it.number).sign() == Int(it.comparison) - 1)
+// The value of each word that a rule can test.
+data Facts { turn: Int, heard: Int, total: Int, buried: Int, eaten: Int, safe: Int }
+
+fn holds(rule: Rule, facts: Facts) -> Bool {
+  rule.tests.all(it => {
+    value = match it.word {
+      :turn => facts.turn
+      :heard => facts.heard
+      :total => facts.total
+      :buried => facts.buried
+      :eaten => facts.eaten
+      :safe => facts.safe
+    }
+
+    match it.comparison {
+      :less => value < it.number
+      :equal => value == it.number
+      :greater => value > it.number
+    }
+  })
 }
 
 // The closing cards, in order.
@@ -343,7 +322,10 @@ fn expect_only_true_lines(played: Match) {
 }
 
 test "no card has a line that isn't known to be true, even in its small print" (fixture: Fixture) {
-  expect_only_true_lines(fixture.play())
+  // `true_lines` takes the birds' appetite from the record, which has to have it right.
+  played = fixture.play()
+  expect played.at_dawn.appetite == fixture.appetite
+  expect_only_true_lines(played)
 }
 
 test "nor when the broods have swapped sides" (fixture: Fixture) {
