@@ -1,4 +1,4 @@
-import ./fixtures { Fixture, match_of }
+import ./fixtures { Fixture, hours, match_of }
 import ./layout
 import ./projector { Projector }
 import ./tournament
@@ -67,11 +67,6 @@ test "at any moment, the scoreboard counts the cicadas that are on screen" {
     for side in Side.all { expect_board_matches_picture(screen, side, time) }
   }
 }
-
-const hours = [
-  "12:00", "12:30", "1:00", "1:30", "2:00", "2:30", "3:00", "3:30", "4:00", "4:30", "5:00", "5:30",
-  "Dawn",
-]
 
 // Watches the film, going only by the clock on screen, and compares each turn with the record.
 fn expect_shown_as_played(played: Match) {

@@ -1,4 +1,4 @@
-// Broods and matches for the tests to share.
+// Broods, matches and the clock's readings, for the tests to share.
 import random
 import ./brood { Brood, Count }
 import ./brood_file
@@ -8,6 +8,11 @@ import ./player { Player }
 import ./sides { Pair }
 import ./standoff { Match }
 import ./strategy { BuiltIn, Strategy }
+
+// What the film's clock reads in each turn.
+pub const hours = [
+  "12:00", "12:30", "1:00", "1:30", "2:00", "2:30", "3:00", "3:30", "4:00", "4:30", "5:00", "5:30",
+]
 
 // An entered brood is given by a seed for `lively`.
 pub type Casting = built_in(BuiltIn) | entered(Int)
@@ -22,9 +27,7 @@ fn Casting.player(self, name: Name) -> Player {
 }
 
 pub fn Fixture.play(self) -> Match {
-  var rng = random.new(@seed)
-  players = Pair { left: @players.left.player("Lurkers"), right: @players.right.player("Larks") }
-  standoff.play(players, @appetite, edit rng)
+  match_between(@players.left.player("Lurkers"), @players.right.player("Larks"), @appetite, @seed)
 }
 
 // A brood whose random rules often hold, as those of a generated `Entrant` seldom do.
@@ -53,8 +56,8 @@ pub fn built_in(strategy: Strategy) -> Player {
   :built_in(BuiltIn { strategy, cue: 3, nerve: 9, party: 4 })
 }
 
-pub fn match_between(left: Player, right: Player, appetite: Appetite = 20) -> Match {
-  var rng = random.new(0)
+pub fn match_between(left: Player, right: Player, appetite: Appetite = 20, seed: Int = 0) -> Match {
+  var rng = random.new(seed)
   standoff.play(Pair { left, right }, appetite, edit rng)
 }
 

@@ -3,7 +3,7 @@
 import html
 import ./entrant { Entrant }
 import ./film
-import ./fixtures { Fixture, enter, match_between, match_of }
+import ./fixtures { Fixture, enter, hours, match_between, match_of }
 import ./screenplay
 import ./sides { Pair, Side }
 import ./standoff { Match }
@@ -26,10 +26,6 @@ fn recorded_counts(played: Match, turn: Int, side: Side) -> Text {
   living = "{counts.buried} buried {counts.climbing} climbing"
   "{living} {counts.eaten} eaten {counts.safe} safe {field.points.of(side)} points"
 }
-
-const hours = [
-  "12:00", "12:30", "1:00", "1:30", "2:00", "2:30", "3:00", "3:30", "4:00", "4:30", "5:00", "5:30",
-]
 
 // The last moment of each turn with no card up. The ids are only used to find it.
 fn ends_of_turns(viewer: Viewer) -> List<Int> {

@@ -1,24 +1,14 @@
-import ./fixtures { Fixture }
-import ./strategy { BuiltIn, Strategy }
-
-fn player(strategy: Strategy) -> Player {
-  :built_in(BuiltIn { strategy, cue: 3, nerve: 9, party: 4 })
-}
-
-fn play_seeded(players: Pair<Player>, appetite: Appetite, seed: Int = 0) -> Match {
-  var rng = random.new(seed)
-  play(players, appetite, edit rng)
-}
+import ./fixtures { Fixture, built_in, match_between, match_of }
 
 test "the first brood out fills the birds, and its survivors get the best branches" {
-  played = play_seeded(Pair { left: player(:hotheads), right: player(:stragglers) }, 20)
+  played = match_of(:hotheads, :stragglers, 20)
   expect played.at_dawn.broods.left.eaten == 20 and played.at_dawn.broods.right.eaten == 0
   expect played.at_dawn.points == Pair { left: 6 * 5 + 12 * 4 + 2 * 3, right: 14 * 3 + 20 * 2 + 6 }
   expect played.winner() == :right and played.margin() == 4
 }
 
 test "a feint draws out a brood that follows footsteps" {
-  played = play_seeded(Pair { left: player(:bluffers), right: player(:echoes) }, 25)
+  played = match_of(:bluffers, :echoes, 25)
   expect played.rounds[3].moves == Pair { left: Move.feint(20), right: Move.wait }
   expect played.rounds[3].after.broods.left.buried == 40
   expect played.rounds[4].moves == Pair { left: Move.wait, right: Move.send(40) }
@@ -27,15 +17,15 @@ test "a feint draws out a brood that follows footsteps" {
 }
 
 test "those still buried at dawn score nothing" {
-  played = play_seeded(Pair { left: player(:gentlefolk), right: player(:stragglers) }, 20)
+  played = match_of(:gentlefolk, :stragglers, 20)
   expect played.at_dawn.broods.left.buried == 40 and played.at_dawn.points.left == 0
 }
 
 test "neither side is favored when both rush at once" {
-  twins = Pair { left: player(:hotheads), right: player(:hotheads) }
+  twin = built_in(:hotheads)
   var wins = Pair { left: 0, right: 0 }
   for seed in 0..1000 {
-    if play_seeded(twins, 20, seed).winner() is some(side) { wins.of(side) += 1 }
+    if match_between(twin, twin, 20, seed).winner() is some(side) { wins.of(side) += 1 }
   }
 
   expect wins.left > 430 and wins.right > 430
@@ -47,7 +37,7 @@ test "the record accounts for every cicada in every turn" (
   seed: Int,
 ) {
   worth = [5].repeat(6) + [4].repeat(12) + [3].repeat(16) + [2].repeat(20) + [1].repeat(26)
-  played = play_seeded(players, appetite, seed)
+  played = match_between(players.left, players.right, appetite, seed)
   var so_far = List<Arrival>(), points = Pair { left: 0, right: 0 }
   for round in played.rounds {
     for arrival in round.arrivals {
@@ -79,9 +69,9 @@ test "a brood plays the same against anyone, until it hears or suffers something
 ) {
   var players = Pair { left: own, right: own }
   players.of(side.other()) = rivals.0
-  one = play_seeded(players, appetites.0)
+  one = match_between(players.left, players.right, appetites.0)
   players.of(side.other()) = rivals.1
-  two = play_seeded(players, appetites.1)
+  two = match_between(players.left, players.right, appetites.1)
 
   for turn, a in one.rounds {
     b = two.rounds[turn]
