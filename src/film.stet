@@ -87,11 +87,11 @@ fn Film.shoot_turn(edit self, turn: Turn, start: Int) -> Int {
   var end = action
   for side in Side.all {
     if round.moves.of(side) is :feint(count) {
-      end = max(end, @cast.feint(side, trips.first_seat(round, side), count, action))
+      end = max(end, @cast.feint(side, trips.first_seat(@played, turn, side), count, action))
     }
   }
 
-  schedule = trips.schedule(round, action)
+  schedule = trips.schedule(@played, turn, action)
   @scoreboard.count(schedule)
   for trip in schedule {
     @cast.travel(trip)
@@ -99,7 +99,7 @@ fn Film.shoot_turn(edit self, turn: Turn, start: Int) -> Int {
     end = max(end, trip.ends)
   }
 
-  @footsteps.hear(round, turn, action, end)
+  @footsteps.hear(@played, turn, action, end)
   end + 650
 }
 

@@ -2,7 +2,8 @@
 import markup
 import ./layout
 import ./sides { Side }
-import ./standoff { Round }
+import ./standoff { Match }
+import ./strategy { Turn }
 import ./track { Track }
 
 data Caption { listener: Side, turn: Int, count: Int, opacity: Track<F64> }
@@ -11,12 +12,12 @@ pub type Footsteps { captions: List<Caption> = [] }
 
 pub fn Footsteps.new() -> Footsteps { Footsteps {} }
 
-pub fn Footsteps.hear(edit self, round: Round, turn: Int, start: Int, end: Int) {
+pub fn Footsteps.hear(edit self, played: Match, turn: Turn, start: Int, end: Int) {
   for listener in Side.all {
-    count = round.moves.of(listener.other()).footsteps()
+    count = played.rounds[turn].moves.of(listener.other()).footsteps()
 
     // Those who leave in this turn were still there to hear it.
-    audience = round.after.broods.of(listener).buried + round.moves.of(listener).sent()
+    audience = played.field_before(turn).broods.of(listener).buried
     if count == 0 or audience == 0 { continue }
 
     var opacity = Track(0.0)

@@ -96,7 +96,7 @@ fn announce(played: Match, turn: Turn, side: Side) -> Text? {
 fn announce_rush(played: Match, turn: Turn, side: Side) -> Text {
   name = played.title(side)
   view = View {
-    own: played.rounds[turn - 1].after.broods.of(side),
+    own: played.field_before(turn).broods.of(side),
     heard: played.rounds[..turn].map(it => it.moves.of(side.other()).footsteps()),
   }
 
@@ -117,7 +117,7 @@ fn shots_after(played: Match, turn: Turn) -> List<Shot> {
   if turn == opening_turns - 1 { return [:eye, card("Still nobody moved.")] }
 
   field = played.rounds[turn].after
-  if field.are_birds_full() and not played.rounds[turn - 1].after.are_birds_full() {
+  if field.are_birds_full() and not played.field_before(turn).are_birds_full() {
     return [card("The birds could not manage another bite.", ["They had eaten {field.eaten()}."])]
   }
 

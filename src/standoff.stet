@@ -5,7 +5,7 @@ import ./field { Appetite, Fate, Field }
 import ./player { Player }
 import ./rules
 import ./sides { Pair, Side }
-import ./strategy { Move, View, turns_per_night }
+import ./strategy { Move, Turn, View, turns_per_night }
 
 // One cicada reaches the foot of the tree.
 pub data Arrival { side: Side, fate: Fate }
@@ -151,6 +151,13 @@ fn Round.mirrored(self) -> Round {
     arrivals: @arrivals.map(it => Arrival { side: it.side.other(), fate: it.fate }),
     after: @after.mirrored(),
   }
+}
+
+// How things stood when a turn began.
+pub fn Match.field_before(self, turn: Turn) -> Field {
+  claim result == rules.field_before(@rounds, turn, Field(@at_dawn.appetite))
+
+  if turn == 0 { Field(@at_dawn.appetite) } else { @rounds[turn - 1].after }
 }
 
 pub fn Match.margin(self) -> Int { (@at_dawn.points.left - @at_dawn.points.right).abs() }

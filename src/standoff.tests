@@ -39,7 +39,9 @@ test "the record accounts for every cicada in every turn" (
   worth = [5].repeat(6) + [4].repeat(12) + [3].repeat(16) + [2].repeat(20) + [1].repeat(26)
   played = match_between(players.left, players.right, appetite, seed)
   var so_far = List<Arrival>(), points = Pair { left: 0, right: 0 }
-  for round in played.rounds {
+  for turn, round in played.rounds {
+    before = played.field_before(turn)
+    expect before.eaten() + before.safe() == so_far.size and before.points == points
     for arrival in round.arrivals {
       perch = so_far.size - appetite
       expect arrival.fate == if perch < 0 { Fate.eaten } else { Fate.safe(perch) }

@@ -1,10 +1,11 @@
 // Times each cicada's trip from its seat to its fate. The cicadas, the birds and the scoreboard all
 // go by these times, so they stay in step.
 import ./brood { brood_size }
-import ./field { Fate }
+import ./field { Fate, Field }
 import ./rules
 import ./sides { Pair, Side }
-import ./standoff { Round }
+import ./standoff { Match }
+import ./strategy { Turn }
 
 pub const shaft_ms = 450
 pub const walk_ms = 1100
@@ -19,39 +20,42 @@ const gap_after_safe_ms = 90
 // foot of the tree in between.
 pub data Trip { side: Side, seat: Int, fate: Fate, leaves: Int, arrives: Int, ends: Int }
 
-// The seat of the first cicada that was still buried when this round began.
-pub fn first_seat(round: Round, side: Side) -> Int {
-  brood_size - round.after.broods.of(side).buried - round.moves.of(side).sent()
+// The seat of the first cicada that was still buried when this turn began.
+pub fn first_seat(played: Match, turn: Turn, side: Side) -> Int {
+  brood_size - played.field_before(turn).broods.of(side).buried
 }
 
-// How many of a brood had left the ground before this arrival of the round.
-spec fn next_seat(round: Round, side: Side, at: Int) -> Int {
-  gone = brood_size - round.after.broods.of(side).buried
-  gone
-    - rules.sent(round.moves.of(side))
-    + round.arrivals.first_items(at).count(it => it.side == side)
+// How many of a brood had left the ground before this arrival of the turn.
+spec fn next_seat(played: Match, turn: Turn, side: Side, at: Size) -> Int {
+  before = rules.field_before(played.rounds, turn, Field(played.at_dawn.appetite))
+  gone = brood_size - before.broods.of(side).buried
+  gone + played.rounds[turn].arrivals.first_items(at).count(it => it.side == side)
 }
 
-spec fn is_trip_of(trip: Trip, round: Round, at: Int) -> Bool {
-  round.arrivals.get(at) is some(arrival)
+spec fn is_trip_of(trip: Trip, played: Match, turn: Turn, at: Size) -> Bool {
+  played.rounds[turn].arrivals.get(at) is some(arrival)
     and trip.side == arrival.side
     and trip.fate == arrival.fate
-    and trip.seat == next_seat(round, trip.side, at)
+    and trip.seat == next_seat(played, turn, trip.side, at)
 }
 
-pub fn schedule(round: Round, start: Int) -> List<Trip> {
+pub fn schedule(played: Match, turn: Turn, start: Int) -> List<Trip> {
   // Each arrival gets one trip, to the same fate, by the next cicada in its brood's seats.
-  claim result.size == round.arrivals.size
-  claim every at, trip in result { is_trip_of(trip, round, at) }
+  claim result.size == played.rounds[turn].arrivals.size
+  claim every at, trip in result { is_trip_of(trip, played, turn, at) }
 
   // They reach the tree one at a time, in the order of the record.
   claim every at in 1..result.size { result[at - 1].arrives < result[at].arrives }
   claim every trip in result { start <= trip.leaves < trip.arrives < trip.ends }
 
-  var seats = Pair { left: first_seat(round, :left), right: first_seat(round, :right) }
+  var seats = Pair {
+    left: first_seat(played, turn, :left),
+    right: first_seat(played, turn, :right),
+  }
+
   var trips = List<Trip>(), leaves = start
-  for index, arrival in round.arrivals {
-    invariant every side: Side { seats.of(side) == next_seat(round, side, index) }
+  for index, arrival in played.rounds[turn].arrivals {
+    invariant every side: Side { seats.of(side) == next_seat(played, turn, side, index) }
     invariant start <= leaves and every trip in trips { trip.arrives < leaves + shaft_ms + walk_ms }
 
     is_eaten = arrival.fate is :eaten
