@@ -29,6 +29,8 @@
 - In a match with an entered brood, the order of those who come out together is drawn from the seed
   and the two names, left first. So renaming a brood, or swapping two in the file, changes its luck.
 - The Gentlefolk never go until they've heard 40 footsteps.
+- Of a brood's moves, only its first feint, its first party and its rush get a card. A rush empties the
+  burrow, and is at least twice any party that the brood sent before.
 - A card only puts a built-in brood's rush down to footsteps if they're enough to send it out.
 - A card gives a reason for an entered brood's rush only if the rule that it followed needed it: the
   last turn, a survivor, or the footsteps of the turn before. Otherwise they just "ran for it".

@@ -79,18 +79,24 @@ fn card_before(played: Match, turn: Turn) -> Card? {
 // for pictures.
 fn announce(played: Match, turn: Turn, side: Side) -> Text? {
   name = played.title(side)
-  round = played.rounds[turn]
   earlier = played.rounds[..turn].map(it => it.moves.of(side))
 
-  match round.moves.of(side) {
+  match played.rounds[turn].moves.of(side) {
     :feint(_) if not earlier.any(it => it is :feint(_)) => "The {name} only pretended to leave."
-    :send(count)
-      if round.after.broods.of(side).buried == 0 and earlier.all(it => it.sent() * 2 <= count) =>
-        announce_rush(played, turn, side)
+    :send(_) if is_rush(played, turn, side) => announce_rush(played, turn, side)
     :send(count) if earlier.all(it => it.sent() == 0) =>
       "The {name} found {count.with_noun("volunteer", "volunteers")}."
     else => none
   }
+}
+
+// A rush empties the burrow, and is at least twice any party that the brood sent before. The last
+// of a steady trickle, such as the Commuters', can't be said to have run for it.
+fn is_rush(played: Match, turn: Turn, side: Side) -> Bool {
+  round = played.rounds[turn]
+  count = round.moves.of(side).sent()
+  round.after.broods.of(side).buried == 0
+    and played.rounds[..turn].all(it => it.moves.of(side).sent() * 2 <= count)
 }
 
 fn announce_rush(played: Match, turn: Turn, side: Side) -> Text {

@@ -122,6 +122,12 @@ test "and none that just happens to be so, or that belongs to another rule" {
   expect synopsis(against(:hotheads, rules)).any(card => card.starts_with("The Owls ran for it."))
 }
 
+test "the last to leave only make a rush if they're at least twice any earlier party" {
+  expect tells(against(:stragglers, "send 13 if turn = 3; send all"), "The Owls ran for it.")
+  expect tells(against(:stragglers, "send 10 if turn < 5; send all"), "The Owls ran for it.")
+  expect not tells(against(:stragglers, "send 14 if turn = 3; send all"), "The Owls ran")
+}
+
 test "the cards read properly for a single cicada" {
   expect tells(against(:stragglers, "send 1"), "The Owls found 1 volunteer. | 2")
   expect tells(against(:stragglers, "send 39 if turn = 3"), "Dawn found 1 of the Owls still being")
