@@ -184,6 +184,7 @@ run past the end, or if the birds are shown eating more than their appetite.
 
 ## The code
 In src/, `brood`, `field`, `standoff` and `tournament` play the game, and `standings` ranks the broods.
+`turns` has the night's length, and `decision` what a brood knows and can do.
 A `player` is built in, from `strategy`, or is an `entrant` that `brood_file` has read. `rules` says what a true record of a match
 is, and `fair_play` proves what can't happen in one. `film_choice` finds the match to film.
 `screenplay` turns the record into shots and

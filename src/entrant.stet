@@ -2,7 +2,8 @@
 // a `View` to go on.
 import unicode
 import ./brood { brood_size }
-import ./strategy { Move, Reason, View, opening_turns, turns_per_night }
+import ./decision { Move, Reason, View }
+import ./turns { opening_turns, turns_per_night }
 
 pub data Entrant { name: Name, motto: Motto, rules: Rules = [] }
 

@@ -4,8 +4,8 @@ import ./field { Field }
 import ./rules
 import ./sides { Side }
 import ./standoff { Match }
-import ./strategy { Turn }
 import ./tree
+import ./turns { Turn }
 
 // A brood that waits or feints stays just as it was, whatever the other does.
 pub proof fn a_feint_moves_nobody(played: Match, turn: Turn, side: Side) {

@@ -12,9 +12,9 @@ import ./screenplay { Shot }
 import ./sides { Side }
 import ./sky { Sky }
 import ./standoff { Match }
-import ./strategy { Turn, opening_turns, turns_per_night }
 import ./track { point }
 import ./trips
+import ./turns { Turn, opening_turns, turns_per_night }
 import ./wear
 
 type Film {

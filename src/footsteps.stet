@@ -3,8 +3,8 @@ import markup
 import ./layout
 import ./sides { Side }
 import ./standoff { Match }
-import ./strategy { Turn }
 import ./track { Track }
+import ./turns { Turn }
 
 data Caption { listener: Side, turn: Int, count: Int, opacity: Track<F64> }
 

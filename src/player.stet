@@ -1,6 +1,7 @@
 // Any brood that can play a match, whether it's built in or a user entered it.
+import ./decision { Move, Reason, View }
 import ./entrant { Entrant }
-import ./strategy { BuiltIn, Move, Reason, View }
+import ./strategy { BuiltIn }
 
 pub type Player = built_in(BuiltIn) | entered(Entrant)
 

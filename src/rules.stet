@@ -1,11 +1,11 @@
 // The rules of a match, as claims put them. Nothing here runs. It has its own `sent`, `footsteps`
 // and `worth`, so that a slip in the code's can't change the rules to suit itself.
 import ./brood { Count }
+import ./decision { Move, View }
 import ./field { Fate, Field }
 import ./player { Player }
 import ./sides { Pair, Side }
 import ./standoff { Arrival, Match, Round }
-import ./strategy { Move, View }
 
 // Only a move that sends cicadas takes any out of the ground.
 pub spec fn sent(move: Move) -> Int {

@@ -5,10 +5,10 @@ import ./layout
 import ./lettering { Place }
 import ./sides { Pair, Side }
 import ./standoff { Match }
-import ./strategy { turns_per_night }
 import ./track { Point, Track, point }
 import ./tree
 import ./trips { Trip }
+import ./turns { turns_per_night }
 
 const row_height = 40
 

@@ -1,10 +1,11 @@
 // Decides which shots and title cards tell a match, and in what order.
 import ./brood { brood_size }
+import ./decision { View }
 import ./player { Player }
 import ./report
 import ./sides { Side }
 import ./standoff { Match }
-import ./strategy { Turn, View, opening_turns, turns_per_night }
+import ./turns { Turn, opening_turns, turns_per_night }
 
 pub data Card { sentences: List<Text>, small_print: List<Text> = [] }
 

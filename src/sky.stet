@@ -1,8 +1,8 @@
 // The moon crosses the sky as the turns go by, and then the sun comes up.
 import markup
 import ./layout { ground_y }
-import ./strategy { turns_per_night }
 import ./track { Point, Track, point }
+import ./turns { turns_per_night }
 
 pub type Sky {
   moon: Track<Point> = Track(moon_at(0)),

@@ -1,11 +1,12 @@
 // Plays one match between two broods, from midnight to dawn, and keeps a record of it.
 import random
 import ./brood { Count }
+import ./decision { Move, View }
 import ./field { Appetite, Fate, Field }
 import ./player { Player }
 import ./rules
 import ./sides { Pair, Side }
-import ./strategy { Move, Turn, View, turns_per_night }
+import ./turns { Turn, turns_per_night }
 
 // One cicada reaches the foot of the tree.
 pub data Arrival { side: Side, fate: Fate }

@@ -1,35 +1,12 @@
 // How a built-in brood decides what to do. A `View` is all that it has to go on, so keep the birds'
 // appetite and the other brood's counts out of this module.
 import random
-import ./brood { Brood, Count, brood_size }
-
-// A turn is half an hour. The first begins at midnight, and dawn follows the last.
-pub const turns_per_night = 12
-
-// Nobody wants to be first out, so every night opens with this many turns of stillness.
-pub const opening_turns = 2
+import ./brood { brood_size }
+import ./decision { Move, Reason, View }
+import ./turns { opening_turns, turns_per_night }
 
 // This many footsteps in one turn sound like a rush.
 const rush_footsteps = 12
-
-pub type Turn = Int where 0 <= it < turns_per_night
-
-// In a feint, cicadas stamp just under the surface. It sounds like leaving, but they stay buried.
-pub type Move = wait | feint(Count) | send(Count)
-
-pub fn Move.footsteps(self) -> Count {
-  match self {
-    :wait => 0
-    :feint(count) | :send(count) => count
-  }
-}
-
-pub fn Move.sent(self) -> Count {
-  if self is :send(count) { count } else { 0 }
-}
-
-// `heard` has the other brood's footsteps in each turn that's over.
-pub data View { own: Brood, heard: List<Count> } where heard.size < turns_per_night
 
 pub table Strategy | title: Str   | motto: Str {
   scouts           | "Scouts"     | "send up a few, and follow if any live"
@@ -63,19 +40,18 @@ pub fn BuiltIn.draw(strategy: Strategy, edit rng: random.Rng) -> BuiltIn {
   }
 }
 
-fn View.has_heard_rush(self) -> Bool { @heard.last() is some(count) and count >= rush_footsteps }
+fn has_heard_rush(view: View) -> Bool {
+  view.heard.last() is some(count) and count >= rush_footsteps
+}
 
 // Whether the footsteps that it has heard are enough to send the whole brood out.
 fn BuiltIn.is_startled(self, view: View) -> Bool {
   match @strategy {
-    :echoes | :bluffers => view.has_heard_rush()
+    :echoes | :bluffers => has_heard_rush(view)
     :gentlefolk => view.heard.sum(count => Int(count)) >= brood_size
     else => false
   }
 }
-
-// Why a brood rushed.
-pub type Reason = last_turn | survivor | footsteps | nerve
 
 pub fn BuiltIn.reason(self, view: View) -> Reason {
   if view.heard.size == turns_per_night - 1 { return :last_turn }
@@ -117,7 +93,7 @@ pub fn BuiltIn.choose(self, view: View) -> Move {
     :hotheads if turn >= @cue => rush
     :commuters if turn >= @cue => :send(buried.ceil_div(turns_per_night - turn))
     :skeptics if has_survivors or has_lost_nerve => rush
-    :skeptics if view.has_heard_rush() => scout
+    :skeptics if has_heard_rush(view) => scout
     :gentlefolk if is_startled => rush
     else => :wait
   }

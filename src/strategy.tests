@@ -1,3 +1,4 @@
+import ./brood { Brood, Count }
 import ./fixtures { brood_after }
 
 // The move of a brood whose cue is turn 3, whose nerve goes in turn 9 and whose party is 4.
@@ -5,7 +6,7 @@ fn move_of(strategy: Strategy, heard: List<Count>, own: Brood = Brood()) -> Move
   BuiltIn { strategy, cue: 3, nerve: 9, party: 4 }.choose(View { own, heard })
 }
 
-fn silence(turns: Size) -> List<Count> { List.filled_by(turns, _ => 0) }
+fn silence(length: Size) -> List<Count> { List.filled_by(length, _ => 0) }
 
 test "scouts go a few at a time, until one lives or time runs out" {
   expect move_of(:scouts, silence(2)) == :wait

@@ -5,7 +5,7 @@ import ./field { Fate, Field }
 import ./rules
 import ./sides { Pair, Side }
 import ./standoff { Match }
-import ./strategy { Turn }
+import ./turns { Turn }
 
 pub const shaft_ms = 450
 pub const walk_ms = 1100
