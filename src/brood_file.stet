@@ -66,10 +66,10 @@ fn add_line(edit entrants: List<Entrant>, bytes: [u8]) {
 
   line = bytes.utf8() else fail Problem.not_utf8
   if line.words().first() == "brood" {
-    entrant = parse_heading(line.trim_prefix("brood"))
-    if is_taken(entrant.name, entrants) { fail Problem.name_taken }
+    newcomer = parse_heading(line.trim_prefix("brood"))
+    if is_taken(newcomer.name, entrants) { fail Problem.name_taken }
     if entrants.size == max_broods { fail Problem.too_many_broods }
-    entrants.push(entrant)
+    entrants.push(newcomer)
   } else {
     rule = parse_rule(line)
     if entrants.is_empty() { fail Problem.no_brood_yet }

@@ -51,7 +51,8 @@ pub fn lively(name: Name, seed: Int) -> Entrant {
   Entrant { name, motto: "trust us", rules }
 }
 
-// It has its cue in turn 3, loses its nerve in turn 9 and sends 4 scouts at a time.
+// Counting from 0, it has its cue in turn 3 and loses its nerve in turn 9, which README.md would
+// call turns 4 and 10. It sends 4 scouts at a time.
 pub fn built_in(strategy: Strategy) -> Player {
   :built_in(BuiltIn { strategy, cue: 3, nerve: 9, party: 4 })
 }

@@ -1,7 +1,8 @@
 import ./brood { Brood, Count }
 import ./fixtures { brood_after }
 
-// The move of a brood whose cue is turn 3, whose nerve goes in turn 9 and whose party is 4.
+// The move of a brood whose cue is turn 3, whose nerve goes in turn 9 and whose party is 4. Turns
+// count from 0 in this file, so a brood that has heard `silence(3)` is in turn 3, the fourth.
 fn move_of(strategy: Strategy, heard: List<Count>, own: Brood = Brood()) -> Move {
   BuiltIn { strategy, cue: 3, nerve: 9, party: 4 }.choose(View { own, heard })
 }
