@@ -67,6 +67,8 @@ pub fn play(seed: Int, entrants: [Entrant] = []) -> Tournament {
 
     for at, right in players {
       invariant every played in matches[built_in_matches..] { is_challenge(played, appetite, seed) }
+
+      // The prover can find this for itself, but only by a long search.
       invariant every played in matches {
         is_fair(played, appetite) and is_cast_from(played, players)
       }
