@@ -169,7 +169,8 @@ rule out a panic while the matches are played. `stet test --scripts` tests the f
 - Each built-in brood does what its rule says, and its habits don't give away the birds' appetite.
 - Neither side tends to reach the tree first. When two entered broods meet, the earlier in the file plays
   on the left.
-- A file of broods is accepted or refused as described, and the broods and rules that play are those in it.
+- A file of broods is accepted or refused as described. The broods and rules that play are those in
+  the file.
 
 **The command prints, saves and refuses as described.**
 - The printed text and the saved film are those of the seed's tournament, and both arrive whole through

@@ -144,6 +144,10 @@ test "refuses a seed that isn't a number" with scenarios {
   with_tool(() => expect_refused("--seed x", "--seed has to be an integer (see --help)"))
 }
 
+test "refuses an option that it doesn't have" with scenarios {
+  with_tool(() => expect_refused("--nope", "unknown option --nope (see --help)"))
+}
+
 test "refuses any option that's given twice, in any forms, even with the same value"
     with scenarios {
   (short, long, value) = each(
